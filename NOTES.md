@@ -1,0 +1,14 @@
+# Notes
+
+## Open questions
+- Does the note that's being written count as an "earlier note"? Here its finished words count at once, since the spec speaks of choices that teach.
+- Should the count of saved presses be in the file that the assistants read? Here it's that file's last line.
+- Should the back switch also undo? Here it never changes the note, so a stray press of it costs nothing. Undo is on the board.
+
+## Rules that must always hold
+1. I can do everything with my two switches, including saving and undoing.
+2. Choices never move while a scan is under way, and I get the one that's highlighted.
+3. The words that I've used most after the previous word are offered first.
+4. Undo puts back exactly what I had, and a choice that I undo teaches the predictor nothing.
+5. What I've written is never lost, and is never called saved when it isn't.
+6. A saved note is my text, with a true count of the presses that prediction saved.
