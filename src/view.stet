@@ -1,0 +1,69 @@
+// Draws the screen. Nothing here changes the app.
+import unicode
+import extra/term_ui as ui
+import extra/tui { Frame, Style }
+import ./app { App }
+import ./scanner { Highlight }
+
+const board_rows = 8
+const board_columns = 7
+
+// Reverse video shows the highlight even where there's no color.
+const highlighted = Style { color: :yellow, reverse: true, bold: true }
+const chosen_row = Style { color: :yellow, bold: true }
+const muted = Style { dim: true }
+
+pub fn show(state: App) {
+  ui.panel("Note", height: :fill, padding: (1, 0), () => ui.text(state.text))
+  ui.canvas(height: :fixed(board_rows), (edit frame) => draw_board(edit frame, state))
+  ui.separator()
+  ui.label(switch_help(state))
+}
+
+// The rows sit at the bottom of the frame, so one that comes or goes at the top moves no other.
+fn draw_board(edit frame: Frame, state: App) {
+  top = frame.rows - state.scanner.rows.size
+  for row, actions in state.scanner.rows {
+    labels = actions.map(action => action.label())
+    var left = 0
+    for column, width in cell_widths(labels, frame.columns) {
+      style = cell_style(state.scanner.highlight, row, column)
+      frame.put(
+        left,
+        top + row,
+        unicode.center(unicode.truncate(labels[column], width), width),
+        style,
+      )
+      left += width
+    }
+  }
+}
+
+// Cells line up in columns if there's room. If not, they lose their padding before their text.
+fn cell_widths(labels: [Text], columns: Size) -> List<Int> {
+  snug = labels.map(label => unicode.display_width(label) + 1)
+  aligned = snug.map(width => max(width + 1, columns / board_columns))
+  if aligned.sum() <= columns { return aligned }
+  if snug.sum() <= columns { return snug }
+  labels.map(_ => columns / labels.size)
+}
+
+fn cell_style(highlight: Highlight, row: Size, column: Size) -> Style {
+  match highlight {
+    :resting => muted
+    :row(at) => if at == row { highlighted } else { Style {} }
+    :cell(at, _) if at != row => muted
+    :cell(_, at) => if at == column { highlighted } else { chosen_row }
+  }
+}
+
+// Says what each switch would do now. A choice is named in full, since its cell may be too narrow.
+fn switch_help(state: App) -> Text {
+  (back, choose) = match state.scanner.highlight {
+    :resting => ("carry on", Text("carry on"))
+    :row(_) => ("top row", Text("this row"))
+    :cell(row, column) => ("leave the row", state.scanner.rows[row][column].label())
+  }
+
+  " [Enter] {back.pad_end(16)} [Space] {choose}"
+}
