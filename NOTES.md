@@ -12,3 +12,7 @@
 4. Undo puts back exactly what I had, and a choice that I undo teaches the predictor nothing.
 5. What I've written is never lost, and is never called saved when it isn't.
 6. A saved note is my text, with a true count of the presses that prediction saved.
+
+## Other rules
+- A word is letters and digits. An apostrophe or a hyphen inside it belongs to it, and so does . , : or / between digits, so 2.5 and 8:30 are one word each.
+- A sentence ends at . ? ! or the end of a line.

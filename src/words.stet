@@ -1,0 +1,60 @@
+// What a word is, and where a sentence starts.
+import unicode
+
+// A word is at `start..end` in its text.
+pub data Span { start: Size, end: Size }
+
+// Numbers are words too, so that a dose or a time is learned whole.
+pub fn spans(text: [Char]) -> List<Span> {
+  var found = List<Span>(), start = 0
+  for at in 0..=text.size {
+    if at < text.size and (is_word_char(text[at]) or joins(text, at)) { continue }
+    if start < at { found.push(Span { start, end: at }) }
+    start = at + 1
+  }
+
+  found
+}
+
+// Returns where the word that's being typed at the end of `text` starts, or the end if there's
+// none. A word may be waiting for its second half, as in "don'" and "8:", but a full stop or a
+// comma is taken to end it.
+pub fn unfinished_start(text: [Char]) -> Size {
+  claim result <= text.size
+
+  last = spans(text).last() else return text.size
+  is_open = last.end == text.size
+    or (last.end == text.size - 1 and is_joiner_after(text[last.end - 1], text[last.end]))
+  if is_open { last.start } else { text.size }
+}
+
+// Returns whether a word that came after `text` would be the first of a sentence or a line.
+pub fn starts_sentence(text: [Char]) -> Bool {
+  last = text.last_where(char => is_word_char(char) or is_sentence_end(char)) else return true
+  is_sentence_end(last)
+}
+
+// Returns whether this is written straight after a word, with no space between them.
+pub fn is_closing(char: Char) -> Bool { char is '.' | ',' | '?' | '!' | ':' | ';' | ')' }
+
+pub fn text_of(chars: [Char]) -> Text {
+  var text = ""
+  for char in chars { text.push_char(char) }
+  text
+}
+
+fn is_word_char(char: Char) -> Bool { unicode.is_letter(char) or char.is_digit() }
+
+fn is_sentence_end(char: Char) -> Bool { char is '.' | '?' | '!' | '\n' }
+
+// Returns whether the character at `at` is inside a word, as in don't, 8:30, 2.5 and 1,000.
+fn joins(text: [Char], at: Size) -> Bool {
+  if at == 0 or at + 1 >= text.size { return false }
+  (before, char, after) = (text[at - 1], text[at], text[at + 1])
+  if char is '.' | ',' | ':' | '/' { return before.is_digit() and after.is_digit() }
+  is_joiner_after(before, char) and is_word_char(after)
+}
+
+fn is_joiner_after(before: Char, char: Char) -> Bool {
+  (char is '\'' | '’' | '-' and is_word_char(before)) or (char is ':' | '/' and before.is_digit())
+}
