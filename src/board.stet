@@ -1,18 +1,32 @@
 // What can be chosen, and where it is on the board.
+import unicode
+import ./note { Edit }
 
-pub type Action = character(Char)
+pub type Action = change(Edit) | undo
 
 // The commonest letters are the fewest steps from the top left.
 const letter_rows = [" etihuk", "aosdwvx", "nrcfbjz", "lmgpyq'", ".,\n?!:-"]
 
-pub fn rows() -> List<List<Action>> { letter_rows.map(row => characters(row)) }
+const editing_row: List<Action> = [
+  :undo,
+  :change(:erase),
+  :change(:erase_word),
+  :change(:flip_case),
+]
 
-fn characters(row: Str) -> List<Action> { row.char_list().map(char => Action.character(char)) }
+pub fn rows() -> List<List<Action>> { letter_rows.map(row => characters(row)) + [editing_row] }
 
-pub fn Action.label(self) -> Text {
+fn characters(row: Str) -> List<Action> { row.char_list().map(char => Action.change(:write(char))) }
+
+// A letter is shown as it would be written.
+pub fn Action.label(self, is_capital_next: Bool) -> Text {
   match self {
-    :character(' ') => "Space"
-    :character('\n') => "New line"
-    :character(char) => "{char}"
+    :change(:write(' ')) => "Space"
+    :change(:write('\n')) => "New line"
+    :change(:write(char)) => "{if is_capital_next { unicode.upper_char(char) } else { char }}"
+    :change(:erase) => "Erase"
+    :change(:erase_word) => "Erase word"
+    :change(:flip_case) => if is_capital_next { "Small" } else { "Capital" }
+    :undo => "Undo"
   }
 }

@@ -57,18 +57,28 @@ fn Writer.press_at(edit self, label: Str) {
 test "letters are written by choosing a row and then a letter" with scenarios {
   with_machine(() => {
     var writer = Writer.start()
-    writer.pick(["t", "e", "a", "Space", "?"])
-    expect writer.sees("tea ?")
+    writer.pick(["T", "e", "a", "Space", "?"])
+    expect writer.sees("Tea ?")
+  })
+}
+
+test "erasing can be undone, and so can writing" with scenarios {
+  with_machine(() => {
+    var writer = Writer.start()
+    writer.pick(["T", "e", "a", "Erase word", "Undo", "Undo"])
+    expect writer.sees("Te▏")
+    writer.pick(["Undo", "Undo", "Undo"])
+    expect writer.sees("nothing to undo")
   })
 }
 
 test "the back switch leaves a row, and writes nothing" with scenarios {
   with_machine(() => {
     var writer = Writer.start()
-    writer.press_at("z")
-    expect writer.highlight() == ["n"]
+    writer.press_at("Z")
+    expect writer.highlight() == ["N"]
     writer.press("\r")
-    expect writer.highlight() == ["Space", "e", "t", "i", "h", "u", "k"]
+    expect writer.highlight() == ["Space", "E", "T", "I", "H", "U", "K"]
   })
 }
 

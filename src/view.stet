@@ -1,9 +1,11 @@
 // Draws the screen. Nothing here changes the app.
 import unicode
 import extra/term_ui as ui
-import extra/tui { Frame, Style }
+import extra/tui { Frame, Run, Style }
 import ./app { App }
+import ./note { Note }
 import ./scanner { Highlight }
+import ./words
 
 const board_rows = 8
 const board_columns = 7
@@ -12,19 +14,35 @@ const board_columns = 7
 const highlighted = Style { color: :yellow, reverse: true, bold: true }
 const chosen_row = Style { color: :yellow, bold: true }
 const muted = Style { dim: true }
+const cursor = Run { text: "▏", style: Style { color: :yellow, bold: true } }
 
 pub fn show(state: App) {
-  ui.panel("Note", height: :fill, padding: (1, 0), () => ui.text(state.text))
+  ui.panel("Note", height: :fill, padding: (1, 0), () => {
+    ui.canvas((edit frame) => draw_note(edit frame, state.note))
+  })
+
+  ui.label(" {state.notice}", style: Style { color: :cyan, bold: true })
   ui.canvas(height: :fixed(board_rows), (edit frame) => draw_board(edit frame, state))
   ui.separator()
   ui.label(switch_help(state))
 }
 
+// Shows the part of the note that's around the cursor.
+fn draw_note(edit frame: Frame, note: Note) {
+  before = Run { text: words.text_of(note.chars[..note.cursor]) }
+  after = Run { text: words.text_of(note.chars[note.cursor..]) }
+  rows = tui.wrap([before, cursor, after], frame.columns)
+  cursor_row = rows.find_where(row => row.has(cursor)) else panic("wrapping keeps every run")
+  first = max(min(cursor_row - frame.rows / 2, rows.size - frame.rows), 0)
+  for at, row in rows[first..].first_items(frame.rows) { frame.put_row(0, at, row) }
+}
+
 // The rows sit at the bottom of the frame, so one that comes or goes at the top moves no other.
 fn draw_board(edit frame: Frame, state: App) {
+  is_capital_next = state.note.is_capital_next()
   top = frame.rows - state.scanner.rows.size
   for row, actions in state.scanner.rows {
-    labels = actions.map(action => action.label())
+    labels = actions.map(action => action.label(is_capital_next))
     var left = 0
     for column, width in cell_widths(labels, frame.columns) {
       style = cell_style(state.scanner.highlight, row, column)
@@ -62,7 +80,8 @@ fn switch_help(state: App) -> Text {
   (back, choose) = match state.scanner.highlight {
     :resting => ("carry on", Text("carry on"))
     :row(_) => ("top row", Text("this row"))
-    :cell(row, column) => ("leave the row", state.scanner.rows[row][column].label())
+    :cell(row, column) =>
+      ("leave the row", state.scanner.rows[row][column].label(state.note.is_capital_next()))
   }
 
   " [Enter] {back.pad_end(16)} [Space] {choose}"

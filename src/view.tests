@@ -8,7 +8,7 @@ fn highlighted_words(state: App) -> Text {
 }
 
 test "the highlight covers a whole row, and then one choice" {
-  var state = App.new()
+  var state = App.new(Note.new("Cold "))
   state.step()
   expect highlighted_words(state) == "a o s d w v x"
   state.press(:choose)
@@ -17,6 +17,11 @@ test "the highlight covers a whole row, and then one choice" {
   expect frame_of(state).text().contains("[Space] o")
 }
 
-test "a screen of any size can be drawn" (columns: u8, rows: u8) {
-  _ = frame_of(App.new(), (Int(columns), Int(rows)))
+test "a screen of any size can be drawn" (text: Text, columns: u8, rows: u8) {
+  _ = frame_of(App.new(Note.new(text)), (Int(columns), Int(rows)))
+}
+
+test "a long note scrolls to its cursor" {
+  screen = frame_of(App.new(Note.new("First\n" + "more\n".repeat(40) + "Last"))).text()
+  expect screen.contains("Last▏") and not screen.contains("First")
 }

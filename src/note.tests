@@ -1,0 +1,52 @@
+// Returns the text, with a bar at the cursor.
+fn Note.shown(self) -> Text {
+  "{words.text_of(@chars[..@cursor])}|{words.text_of(@chars[@cursor..])}"
+}
+
+fn Note.write(edit self, text: Str) {
+  for char in text.chars { _ = @apply(:write(char)) }
+}
+
+fn after(text: Str, edits: [Edit]) -> Text {
+  var note = Note.new(text)
+  for wanted in edits { _ = note.apply(wanted) }
+  note.shown()
+}
+
+test "sentences and lines start with a capital" {
+  var note = Note.new("")
+  note.write("tea at 8 a.m please. no milk\nlunch")
+  expect note.text() == "Tea at 8 a.m please. No milk\nLunch"
+}
+
+test "the case can be flipped for one letter, either way" {
+  expect after("Call ", [:flip_case, :write('j'), :write('o')]) == "Call Jo|"
+  expect after("e.g. ", [:flip_case, :write('t')]) == "e.g. t|"
+  expect after("Call ", [:flip_case, :flip_case, :write('j')]) == "Call j|"
+}
+
+test "erasing takes a character or a word from before the cursor" {
+  expect after("Zoë", [:erase]) == "Zo|"
+  expect after("Cold water. ", [:erase_word]) == "Cold |"
+  expect after("- ", [:erase_word]) == "|"
+}
+
+test "an edit that changes nothing leaves nothing to undo" {
+  var note = Note.new("")
+  expect not note.apply(each(Edit.erase, Edit.erase_word)) and not note.undo()
+}
+
+test "undo goes back through every earlier state" (text: Text, steps: List<Edit?>) {
+  var note = Note.new(text), earlier = List<Note>()
+  for step in steps {
+    if step is some(wanted) {
+      before = copy note
+      if note.apply(wanted) { earlier.push(before) } else { expect note == before }
+    } else if earlier.pop() is some(before) {
+      expect note.undo() and note == before
+    }
+  }
+
+  while note.undo() {}
+  expect note == Note.new(text)
+}
