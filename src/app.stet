@@ -1,5 +1,5 @@
 // What the two switches and the passing of time do. This module has no screen, clock or files.
-import ./board { Action }
+import ./board { Action, Page }
 import ./note { Note }
 import ./scanner { Scanner }
 
@@ -7,28 +7,46 @@ pub type Switch = choose | back
 
 pub type App {
   pub readonly note: Note,
+  pub readonly page: Page = :letters,
   pub readonly scanner: Scanner<Action>,
   // Stays on the screen until the next choice.
   pub notice: Text = "",
 }
 
-pub fn App.new(take note: Note) -> App { App { note, scanner: Scanner.new(board.rows()) } }
+pub fn App.new(take note: Note) -> App { App { note, scanner: Scanner.new(board.rows(:letters)) } }
 
 pub fn App.step(edit self) { @scanner.step() }
 
 pub fn App.press(edit self, switch: Switch) {
-  if switch is :choose {
-    action = @scanner.choose() else return
-    @perform(action)
+  match switch {
+    :choose => @choose()
+    :back => @back_out()
   }
-
-  @scanner.restart()
 }
+
+fn App.choose(edit self) {
+  action = @scanner.choose() else return
+  @perform(action)
+  if not action.repeats() { @start_scan() }
+}
+
+// Leaves the row, or else the page.
+fn App.back_out(edit self) {
+  if @scanner.highlight is :row(_) and @page != :letters {
+    @page = :letters
+    @start_scan()
+  } else {
+    @scanner.restart()
+  }
+}
+
+fn App.start_scan(edit self) { @scanner = Scanner.new(board.rows(@page)) }
 
 fn App.perform(edit self, action: Action) {
   @notice.clear()
   match action {
     :change(wanted) => if not @note.apply(wanted) { @notice = "There's nothing there." }
     :undo => if not @note.undo() { @notice = "There's nothing to undo." }
+    :turn_to(page) => @page = page
   }
 }

@@ -1,11 +1,23 @@
 // What can be chosen, and where it is on the board.
 import unicode
-import ./note { Edit }
+import ./note { Edit, Motion }
 
-pub type Action = change(Edit) | undo
+pub table Page | label: Str {
+  letters      | "Letters"
+  numbers      | "Numbers…"
+  moves        | "Move…"
+}
+
+pub type Action = change(Edit) | undo | turn_to(Page)
 
 // The commonest letters are the fewest steps from the top left.
 const letter_rows = [" etihuk", "aosdwvx", "nrcfbjz", "lmgpyq'", ".,\n?!:-"]
+const number_rows = [" 123456", "7890:./", "-%(),+\n"]
+
+const motion_rows: List<List<Motion>> = [
+  [:word_back, :word_on, :char_back, :char_on],
+  [:line_back, :line_on, :top, :end],
+]
 
 const editing_row: List<Action> = [
   :undo,
@@ -14,7 +26,18 @@ const editing_row: List<Action> = [
   :change(:flip_case),
 ]
 
-pub fn rows() -> List<List<Action>> { letter_rows.map(row => characters(row)) + [editing_row] }
+pub fn rows(page: Page) -> List<List<Action>> {
+  match page {
+    :letters => letter_rows.map(row => characters(row))
+      + [editing_row + [:turn_to(:numbers), :turn_to(:moves)]]
+    :numbers => number_rows.map(row => characters(row)) + [editing_row]
+    :moves =>
+      motion_rows.map(row => row.map(motion => Action.change(:move(motion)))) + [editing_row]
+  }
+}
+
+// The highlight stays on a choice that's often wanted several times, so that one press repeats it.
+pub fn Action.repeats(self) -> Bool { self is :change(:move(_)) }
 
 fn characters(row: Str) -> List<Action> { row.char_list().map(char => Action.change(:write(char))) }
 
@@ -27,6 +50,19 @@ pub fn Action.label(self, is_capital_next: Bool) -> Text {
     :change(:erase) => "Erase"
     :change(:erase_word) => "Erase word"
     :change(:flip_case) => if is_capital_next { "Small" } else { "Capital" }
+    :change(:move(motion)) => motion_label(motion)
     :undo => "Undo"
+    :turn_to(page) => page.label
   }
+}
+
+table motion_label(motion: Motion) -> Str {
+  :char_back => "← Letter"
+  :char_on   => "Letter →"
+  :word_back => "← Word"
+  :word_on   => "Word →"
+  :line_back => "← Line"
+  :line_on   => "Line →"
+  :top       => "Top"
+  :end       => "End"
 }

@@ -37,6 +37,11 @@ fn Writer.press(edit self, key: Str) {
   @wait(100ms)
 }
 
+fn Writer.back(edit self) {
+  @wait(750ms)
+  @press("\r")
+}
+
 // Waits for each label's row and presses the switch, and then does the same for the label.
 fn Writer.pick(edit self, labels: [Str]) {
   for label in labels {
@@ -72,12 +77,28 @@ test "erasing can be undone, and so can writing" with scenarios {
   })
 }
 
+test "a time is corrected in the middle of a line" with scenarios {
+  with_machine(() => {
+    var writer = Writer.start()
+    writer.pick(["Numbers…", "8", ":", "3", "0"])
+    writer.back()
+    writer.pick(["Move…", "← Letter"])
+    writer.press_at("← Letter")
+    writer.press_at("← Letter")
+    writer.back()
+    writer.pick(["Erase"])
+    writer.back()
+    writer.pick(["Numbers…", "9"])
+    expect writer.sees("9▏:30")
+  })
+}
+
 test "the back switch leaves a row, and writes nothing" with scenarios {
   with_machine(() => {
     var writer = Writer.start()
     writer.press_at("Z")
     expect writer.highlight() == ["N"]
-    writer.press("\r")
+    writer.back()
     expect writer.highlight() == ["Space", "E", "T", "I", "H", "U", "K"]
   })
 }

@@ -8,6 +8,9 @@ pub type Edit =
   | erase_word
   // Makes the next letter a capital, or a small letter where a capital is due.
   | flip_case
+  | move(Motion)
+
+pub type Motion = char_back | char_on | word_back | word_on | line_back | line_on | top | end
 
 // Replaces `start..end` with `chars`, and then sets the other two fields. Every edit is one of
 // these, and so is its undoing.
@@ -81,9 +84,10 @@ fn Note.make(edit self, change: Change) -> Change {
 fn Note.change_for(self, wanted: Edit) -> Change? {
   match wanted {
     :write(char) => @writing(char)
-    :erase => @erasing_from(try Size.of(@cursor - 1))
-    :erase_word => @erasing_from(try @previous_word_start())
+    :erase => @replacing(try @destination(:char_back), [])
+    :erase_word => @replacing(try @destination(:word_back), [])
     :flip_case => Change { ..@replacing(@cursor, []), flips_case: not @flips_case }
+    :move(motion) => Change { ..@replacing(@cursor, []), cursor: try @destination(motion) }
   }
 }
 
@@ -91,14 +95,26 @@ fn Note.writing(self, char: Char) -> Change {
   @replacing(@cursor, [if @is_capital_next() { unicode.upper_char(char) } else { char }])
 }
 
-fn Note.erasing_from(self, start: Size) -> Change { @replacing(start, []) }
-
 // Replaces what's between `start` and the cursor, and leaves the cursor after it.
 fn Note.replacing(self, start: Size, take chars: List<Char>) -> Change {
   Change { start, end: @cursor, cursor: start + chars.size, chars }
 }
 
-fn Note.previous_word_start(self) -> Size? {
-  if @cursor == 0 { return none }
-  words.spans(@chars[..@cursor]).last()?.start else 0
+// Returns none if the cursor is already as far as it can go. Going back stops at the start of a
+// word or a line, and going on stops at the end of one.
+fn Note.destination(self, motion: Motion) -> Size? {
+  (before, after) = (@chars[..@cursor], @chars[@cursor..])
+  match motion {
+    :char_back | :word_back | :line_back | :top if before.is_empty() => none
+    :char_on | :word_on | :line_on | :end if after.is_empty() => none
+    :char_back => @cursor - 1
+    :char_on => @cursor + 1
+    :word_back => words.spans(before).last()?.start else 0
+    :word_on => @cursor + (words.spans(after).first()?.end else after.size)
+    :line_back =>
+      before[..@cursor - 1].find_last_where(char => char == '\n').map(at => at + 1) else 0
+    :line_on => @cursor + 1 + (after[1..].find('\n') else after.size - 1)
+    :top => 0
+    :end => @chars.size
+  }
 }

@@ -31,9 +31,26 @@ test "erasing takes a character or a word from before the cursor" {
   expect after("- ", [:erase_word]) == "|"
 }
 
+test "the cursor moves by characters, words and lines" {
+  text = "Tea at 8:30.\n\nNo milk"
+  expect after(text, [:move(:char_back)]) == "Tea at 8:30.\n\nNo mil|k"
+  expect after(text, [:move(:top), :move(:char_on)]) == "T|ea at 8:30.\n\nNo milk"
+  expect after(text, [Edit.move(:word_back); 3]) == "Tea at |8:30.\n\nNo milk"
+  expect after(text, [:move(:top), :move(:word_on), :move(:word_on)]) == "Tea at| 8:30.\n\nNo milk"
+  expect after(text, [Edit.move(:line_back); 2]) == "Tea at 8:30.\n|\nNo milk"
+  expect after(text, [:move(:top), :move(:line_on)]) == "Tea at 8:30.|\n\nNo milk"
+  expect after(text, [:move(:line_back), :move(:line_on)]) == "Tea at 8:30.\n\nNo milk|"
+  expect after(text, [:move(:top), :move(:end)]) == "Tea at 8:30.\n\nNo milk|"
+}
+
+test "text is written and erased at the cursor" {
+  expect after("At 8 sharp", [:move(:word_back), :move(:char_back), :erase, :write('9')])
+    == "At 9| sharp"
+}
+
 test "an edit that changes nothing leaves nothing to undo" {
   var note = Note.new("")
-  expect not note.apply(each(Edit.erase, Edit.erase_word)) and not note.undo()
+  expect not note.apply(each(Edit.erase, Edit.erase_word, Edit.move(:end))) and not note.undo()
 }
 
 test "undo goes back through every earlier state" (text: Text, steps: List<Edit?>) {

@@ -79,7 +79,8 @@ fn cell_style(highlight: Highlight, row: Size, column: Size) -> Style {
 fn switch_help(state: App) -> Text {
   (back, choose) = match state.scanner.highlight {
     :resting => ("carry on", Text("carry on"))
-    :row(_) => ("top row", Text("this row"))
+    :row(_) =>
+      (if state.page is :letters { "top row" } else { "back to letters" }, Text("this row"))
     :cell(row, column) =>
       ("leave the row", state.scanner.rows[row][column].label(state.note.is_capital_next()))
   }
