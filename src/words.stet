@@ -34,6 +34,8 @@ pub fn starts_sentence(text: [Char]) -> Bool {
   is_sentence_end(last)
 }
 
+pub fn has_sentence_end(gap: [Char]) -> Bool { gap.any(char => is_sentence_end(char)) }
+
 // Returns whether this is written straight after a word, with no space between them.
 pub fn is_closing(char: Char) -> Bool { char is '.' | ',' | '?' | '!' | ':' | ';' | ')' }
 
