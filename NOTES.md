@@ -20,3 +20,5 @@
 - Undo takes back one choice that changed the note, the cursor or the case. It goes back as far as when the note was opened.
 - Word pairs don't cross the end of a sentence. At the start of one, words are ranked by how often they've started a sentence.
 - Ties in the ranking go to the word that's used more anywhere, and then by the alphabet. Case makes no difference to a count, and a word is offered as it's most often spelled.
+- A predicted word comes with a space. Closing punctuation, an apostrophe or a new line takes the place of that space.
+- A prediction saves two presses for each character that it adds, less the two that chose it. Presses for Capital or Numbers aren't counted. Erasing those characters takes the saving back.

@@ -1,19 +1,24 @@
 // What the two switches and the passing of time do. This module has no screen, clock or files.
 import ./board { Action, Page }
 import ./note { Note }
+import ./predictor { Counts }
 import ./scanner { Scanner }
 
 pub type Switch = choose | back
 
 pub type App {
   pub readonly note: Note,
+  other_notes: Frozen<Counts>,
   pub readonly page: Page = :letters,
   pub readonly scanner: Scanner<Action>,
   // Stays on the screen until the next choice.
   pub notice: Text = "",
 }
 
-pub fn App.new(take note: Note) -> App { App { note, scanner: Scanner.new(board.rows(:letters)) } }
+pub fn App.new(take note: Note, take other_notes: Counts) -> App {
+  scanner = Scanner.new(board.rows(:letters, note, other_notes))
+  App { note, other_notes: Frozen.of(other_notes), scanner }
+}
 
 pub fn App.step(edit self) { @scanner.step() }
 
@@ -40,7 +45,9 @@ fn App.back_out(edit self) {
   }
 }
 
-fn App.start_scan(edit self) { @scanner = Scanner.new(board.rows(@page)) }
+fn App.start_scan(edit self) {
+  @scanner = Scanner.new(board.rows(@page, @note, @other_notes.value))
+}
 
 fn App.perform(edit self, action: Action) {
   @notice.clear()

@@ -1,6 +1,7 @@
 // What can be chosen, and where it is on the board.
 import unicode
-import ./note { Edit, Motion }
+import ./note { Edit, Motion, Note }
+import ./predictor { Counts }
 
 pub table Page | label: Str {
   letters      | "Letters"
@@ -26,14 +27,22 @@ const editing_row: List<Action> = [
   :change(:flip_case),
 ]
 
-pub fn rows(page: Page) -> List<List<Action>> {
+pub fn rows(page: Page, note: Note, other_notes: Counts) -> List<List<Action>> {
   match page {
-    :letters => letter_rows.map(row => characters(row))
+    :letters => word_rows(note, other_notes)
+      + letter_rows.map(row => characters(row))
       + [editing_row + [:turn_to(:numbers), :turn_to(:moves)]]
     :numbers => number_rows.map(row => characters(row)) + [editing_row]
     :moves =>
       motion_rows.map(row => row.map(motion => Action.change(:move(motion)))) + [editing_row]
   }
+}
+
+// With nothing to predict there's no row, since an empty one would waste a step.
+fn word_rows(note: Note, other_notes: Counts) -> List<List<Action>> {
+  offers = predictor.predict(other_notes, note.chars(), note.cursor)
+  if offers.is_empty() { return [] }
+  [offers.map(word => Action.change(:complete(note.in_case(word))))]
 }
 
 // The highlight stays on a choice that's often wanted several times, so that one press repeats it.
@@ -47,6 +56,7 @@ pub fn Action.label(self, is_capital_next: Bool) -> Text {
     :change(:write(' ')) => "Space"
     :change(:write('\n')) => "New line"
     :change(:write(char)) => "{if is_capital_next { unicode.upper_char(char) } else { char }}"
+    :change(:complete(word)) => word
     :change(:erase) => "Erase"
     :change(:erase_word) => "Erase word"
     :change(:flip_case) => if is_capital_next { "Small" } else { "Capital" }

@@ -8,6 +8,7 @@ import terminal
 import extra/term_ui as ui
 import ./app { App }
 import ./note { Note }
+import ./predictor { Counts }
 import ./view
 
 // Writes notes with two switches.
@@ -53,7 +54,7 @@ fn run_on_screen(edit state: State) -> ui.Ending {
 
 fn main() -> u8 {
   _ = cli.read<Options>("twoswitch") catch e { return cli.report(e) }
-  var state = State { app: App.new(Note.new("")) }
+  var state = State { app: App.new(Note.new(""), Counts.new()) }
   ending = run_on_screen(edit state) catch e {
     return io.report(1, "twoswitch: can't use the terminal: {e}")
   }

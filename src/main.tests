@@ -93,6 +93,16 @@ test "a time is corrected in the middle of a line" with scenarios {
   })
 }
 
+test "a word that's been written is predicted, unless it was undone" with scenarios {
+  with_machine(() => {
+    var writer = Writer.start()
+    writer.pick(["T", "e", "a", "Space", "tea", "."])
+    expect writer.sees("Tea tea.▏") and writer.sees("4 presses saved")
+    writer.pick(["Undo", "Undo", "Undo", "Undo"])
+    expect not writer.sees("Tea") and writer.sees("0 presses saved")
+  })
+}
+
 test "the back switch leaves a row, and writes nothing" with scenarios {
   with_machine(() => {
     var writer = Writer.start()

@@ -2,8 +2,13 @@
 import unicode
 import ./words
 
+// One press chooses a row, and another a choice in it.
+const presses_per_choice = 2
+
 pub type Edit =
   | write(Char)
+  // Puts a predicted word in place of the one that's being typed.
+  | complete(Text)
   | erase
   | erase_word
   // Makes the next letter a capital, or a small letter where a capital is due.
@@ -12,36 +17,56 @@ pub type Edit =
 
 pub type Motion = char_back | char_on | word_back | word_on | line_back | line_on | top | end
 
-// Replaces `start..end` with `chars`, and then sets the other two fields. Every edit is one of
+// A character is free if prediction wrote it, and it took no choice of its own. The presses saved
+// are counted from these, so erasing a prediction takes back what it saved.
+pub data Mark { char: Char, is_free: Bool = false }
+
+// Replaces `start..end` with `marks`, and then sets the other two fields. Every edit is one of
 // these, and so is its undoing.
-pub data Change {
-  start: Size,
-  end: Size,
-  chars: List<Char>,
-  cursor: Size,
-  flips_case: Bool = false,
-}
+data Change { start: Size, end: Size, marks: List<Mark>, cursor: Size, flips_case: Bool = false }
 
 pub type Note {
-  pub readonly chars: List<Char>,
+  pub readonly marks: List<Mark>,
   pub readonly cursor: Size,
-  pub readonly flips_case: Bool = false,
+  flips_case: Bool = false,
   // The change that would undo each edit, the latest last.
   undoings: List<Change> = [],
-} where cursor <= chars.size
+} where cursor <= marks.size
 
 pub fn Note.new(text: Str) -> Note {
-  chars = text.char_list()
-  Note { chars, cursor: chars.size }
+  marks = text.char_list().map(char => Mark { char })
+  Note { marks, cursor: marks.size }
 }
 
-pub fn Note.text(self) -> Text { words.text_of(@chars) }
+pub fn Note.chars(self) -> List<Char> { @marks.map(mark => mark.char) }
+
+pub fn Note.before_cursor(self) -> List<Char> { @marks[..@cursor].map(mark => mark.char) }
+
+pub fn Note.after_cursor(self) -> List<Char> { @marks[@cursor..].map(mark => mark.char) }
+
+pub fn Note.text(self) -> Text { words.text_of(@chars()) }
+
+pub fn Note.presses_saved(self) -> Int { presses_per_choice * @marks.count(mark => mark.is_free) }
 
 // Returns whether the next letter would be a capital.
 pub fn Note.is_capital_next(self) -> Bool {
-  before = @chars[..@cursor]
+  before = @before_cursor()
   is_due = words.starts_sentence(before) and (before.last() else ' ').is_space()
   is_due != @flips_case
+}
+
+// Gives a predicted word a capital if one was typed for it, or is due.
+pub fn Note.in_case(self, word: Str) -> Text {
+  before = @before_cursor()
+  needs_capital = if before.get(words.unfinished_start(before)) is some(typed) {
+    unicode.is_upper(typed)
+  } else {
+    words.starts_sentence(before) != @flips_case
+  }
+
+  var chars = word.char_list()
+  if needs_capital and not chars.is_empty() { chars[0] = unicode.upper_char(chars[0]) }
+  words.text_of(chars)
 }
 
 // Returns false, and leaves nothing to undo, if the edit would change nothing.
@@ -61,18 +86,18 @@ pub fn Note.undo(edit self) -> Bool {
 
 // Returns the change that undoes this one.
 fn Note.make(edit self, change: Change) -> Change {
-  require change.start <= change.end <= @chars.size
+  require change.start <= change.end <= @marks.size
 
   undoing = Change {
     start: change.start,
-    end: change.start + change.chars.size,
-    chars: @chars[change.start..change.end],
+    end: change.start + change.marks.size,
+    marks: @marks[change.start..change.end],
     cursor: @cursor,
     flips_case: @flips_case,
   }
 
   self = Note {
-    chars: @chars[..change.start] + change.chars + @chars[change.end..],
+    marks: @marks[..change.start] + change.marks + @marks[change.end..],
     cursor: change.cursor,
     flips_case: change.flips_case,
     undoings: replace(edit @undoings, []),
@@ -84,6 +109,7 @@ fn Note.make(edit self, change: Change) -> Change {
 fn Note.change_for(self, wanted: Edit) -> Change? {
   match wanted {
     :write(char) => @writing(char)
+    :complete(word) => @completing(word)
     :erase => @replacing(try @destination(:char_back), [])
     :erase_word => @replacing(try @destination(:word_back), [])
     :flip_case => Change { ..@replacing(@cursor, []), flips_case: not @flips_case }
@@ -91,19 +117,46 @@ fn Note.change_for(self, wanted: Edit) -> Change? {
   }
 }
 
+// Punctuation takes the place of the space that came with a predicted word.
 fn Note.writing(self, char: Char) -> Change {
-  @replacing(@cursor, [if @is_capital_next() { unicode.upper_char(char) } else { char }])
+  follows_free_space = @cursor > 0 and @marks[@cursor - 1] == Mark { char: ' ', is_free: true }
+  takes_its_place = follows_free_space and (words.is_closing(char) or char is '\n' | '\'')
+  written = if @is_capital_next() { unicode.upper_char(char) } else { char }
+  @replacing(if takes_its_place { @cursor - 1 } else { @cursor }, [Mark { char: written }])
+}
+
+// The word comes with whichever spaces it needs. Choosing it costs as much as one character does,
+// so the first character that it adds isn't free.
+fn Note.completing(self, word: Str) -> Change? {
+  before = @before_cursor()
+  start = words.unfinished_start(before)
+  typed = @marks[start..@cursor]
+
+  var chars = word.char_list()
+  if typed.is_empty() and before.last() is some(last) and words.is_closing(last) {
+    chars.insert(0, ' ')
+  }
+
+  is_ended = @marks.get(@cursor) is some(next) and (next.char == ' ' or words.is_closing(next.char))
+  if not is_ended { chars.push(' ') }
+
+  marks = List.filled_by(chars.size, at => Mark {
+    char: chars[at],
+    is_free: if at < typed.size { typed[at].is_free } else { at > typed.size },
+  })
+
+  if marks == typed { none } else { @replacing(start, marks) }
 }
 
 // Replaces what's between `start` and the cursor, and leaves the cursor after it.
-fn Note.replacing(self, start: Size, take chars: List<Char>) -> Change {
-  Change { start, end: @cursor, cursor: start + chars.size, chars }
+fn Note.replacing(self, start: Size, take marks: List<Mark>) -> Change {
+  Change { start, end: @cursor, cursor: start + marks.size, marks }
 }
 
 // Returns none if the cursor is already as far as it can go. Going back stops at the start of a
 // word or a line, and going on stops at the end of one.
 fn Note.destination(self, motion: Motion) -> Size? {
-  (before, after) = (@chars[..@cursor], @chars[@cursor..])
+  (before, after) = (@before_cursor(), @after_cursor())
   match motion {
     :char_back | :word_back | :line_back | :top if before.is_empty() => none
     :char_on | :word_on | :line_on | :end if after.is_empty() => none
@@ -115,6 +168,6 @@ fn Note.destination(self, motion: Motion) -> Size? {
       before[..@cursor - 1].find_last_where(char => char == '\n').map(at => at + 1) else 0
     :line_on => @cursor + 1 + (after[1..].find('\n') else after.size - 1)
     :top => 0
-    :end => @chars.size
+    :end => @marks.size
   }
 }

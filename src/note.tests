@@ -1,6 +1,6 @@
 // Returns the text, with a bar at the cursor.
 fn Note.shown(self) -> Text {
-  "{words.text_of(@chars[..@cursor])}|{words.text_of(@chars[@cursor..])}"
+  "{words.text_of(@before_cursor())}|{words.text_of(@after_cursor())}"
 }
 
 fn Note.write(edit self, text: Str) {
@@ -46,6 +46,36 @@ test "the cursor moves by characters, words and lines" {
 test "text is written and erased at the cursor" {
   expect after("At 8 sharp", [:move(:word_back), :move(:char_back), :erase, :write('9')])
     == "At 9| sharp"
+}
+
+test "a predicted word finishes the one that's being typed, with the spaces that it needs" {
+  expect after("Ask ma", [:complete("Maria")]) == "Ask Maria |"
+  expect after("Tea,", [:complete("milk")]) == "Tea, milk |"
+  expect after("Tea", [:move(:top), :complete("Hot")]) == "Hot |Tea"
+  expect after("No mi.", [:move(:char_back), :complete("milk")]) == "No milk|."
+}
+
+test "punctuation replaces a predicted space, but not one that was chosen" {
+  expect after("", [:complete("Tea"), :write('.')]) == "Tea.|"
+  expect after("Tea", [:write(' '), :write(':')]) == "Tea :|"
+}
+
+test "a predicted word has a capital if one is typed or due" {
+  expect Note.new(each("", "Tea.", "Tea. ", "Cold W")).in_case("water") == "Water"
+  expect Note.new(each("Cold ", "Cold w", "Tea. w")).in_case("water") == "water"
+}
+
+test "a prediction saves the presses that spelling would have taken, less its own two" {
+  var note = Note.new("")
+  note.write("wa")
+  _ = note.apply(:complete("Water"))
+  expect note.presses_saved() == 6
+
+  // Spelling it out wouldn't have needed that space either.
+  note.write(".")
+  expect note.presses_saved() == 4
+  _ = note.apply(:erase_word)
+  expect note.presses_saved() == 0
 }
 
 test "an edit that changes nothing leaves nothing to undo" {

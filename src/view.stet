@@ -21,7 +21,11 @@ pub fn show(state: App) {
     ui.canvas((edit frame) => draw_note(edit frame, state.note))
   })
 
-  ui.label(" {state.notice}", style: Style { color: :cyan, bold: true })
+  ui.row(gap: 2, padding: (1, 0), () => {
+    ui.text(state.notice, style: Style { color: :cyan, bold: true }, width: :fill)
+    ui.label("{state.note.presses_saved().with_noun("press", "presses")} saved", style: muted)
+  })
+
   ui.canvas(height: :fixed(board_rows), (edit frame) => draw_board(edit frame, state))
   ui.separator()
   ui.label(switch_help(state))
@@ -29,8 +33,8 @@ pub fn show(state: App) {
 
 // Shows the part of the note that's around the cursor.
 fn draw_note(edit frame: Frame, note: Note) {
-  before = Run { text: words.text_of(note.chars[..note.cursor]) }
-  after = Run { text: words.text_of(note.chars[note.cursor..]) }
+  before = Run { text: words.text_of(note.before_cursor()) }
+  after = Run { text: words.text_of(note.after_cursor()) }
   rows = tui.wrap([before, cursor, after], frame.columns)
   cursor_row = rows.find_where(row => row.has(cursor)) else panic("wrapping keeps every run")
   first = max(min(cursor_row - frame.rows / 2, rows.size - frame.rows), 0)

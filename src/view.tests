@@ -1,3 +1,11 @@
+import ./predictor { Counts }
+
+fn app_with(text: Str, earlier: Str = "") -> App {
+  var counts = Counts.new()
+  counts.learn(earlier.char_list())
+  App.new(Note.new(text), counts)
+}
+
 fn frame_of(state: App, size: (Int, Int) = (80, 24)) -> Frame {
   var session = ui.Session.new(size)
   session.render((edit provider) => with ui.View = edit provider { show(state) })
@@ -8,7 +16,9 @@ fn highlighted_words(state: App) -> Text {
 }
 
 test "the highlight covers a whole row, and then one choice" {
-  var state = App.new(Note.new("Cold "))
+  var state = app_with("Cold ")
+  expect highlighted_words(state) == "cold"
+  state.step()
   state.step()
   expect highlighted_words(state) == "a o s d w v x"
   state.press(:choose)
@@ -18,10 +28,27 @@ test "the highlight covers a whole row, and then one choice" {
 }
 
 test "a screen of any size can be drawn" (text: Text, columns: u8, rows: u8) {
-  _ = frame_of(App.new(Note.new(text)), (Int(columns), Int(rows)))
+  _ = frame_of(app_with(text), (Int(columns), Int(rows)))
 }
 
 test "a long note scrolls to its cursor" {
-  screen = frame_of(App.new(Note.new("First\n" + "more\n".repeat(40) + "Last"))).text()
+  screen = frame_of(app_with("First\n" + "more\n".repeat(40) + "Last")).text()
   expect screen.contains("Last▏") and not screen.contains("First")
+}
+
+test "the letters are in the same place with predicted words and without" {
+  with_words = frame_of(app_with("", earlier: "Tea")).text()
+  without = frame_of(app_with("")).text()
+  first = without.lines().find_where(line => line.contains("Space")) else panic("there's no board")
+  expect with_words.lines()[first - 1].trim() == "Tea"
+  expect with_words.lines()[first..] == without.lines()[first..]
+}
+
+test "a word that's too long for its cell is named in full before it's chosen" {
+  var state = app_with(
+    "Give h",
+    earlier: "hydrochlorothiazide hydroxychloroquine hydroxycarbamide hydroxocobalamin hydrocortisone",
+  )
+  state.press(:choose)
+  expect frame_of(state).text().contains("[Space] hydrochlorothiazide")
 }
