@@ -22,3 +22,8 @@
 - Ties in the ranking go to the word that's used more anywhere, and then by the alphabet. Case makes no difference to a count, and a word is offered as it's most often spelled.
 - A predicted word comes with a space. Closing punctuation, an apostrophe or a new line takes the place of that space.
 - A prediction saves two presses for each character that it adds, less the two that chose it. Presses for Capital or Numbers aren't counted. Erasing those characters takes the saving back.
+- Once a note is opened again, its earlier count stands, even if those words are erased.
+- If someone else changed a note's file while it was open, saving keeps their version as DATE.1.bak, DATE.2.bak and so on.
+- If a save fails, the program says so and doesn't quit.
+- Only one copy of the program runs in a folder at a time.
+- A file that isn't UTF-8 is named on the screen and not learned from. If it's the day's own note, it isn't opened.

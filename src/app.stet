@@ -1,5 +1,5 @@
 // What the two switches and the passing of time do. This module has no screen, clock or files.
-import ./board { Action, Page }
+import ./board { Action, Page, Request }
 import ./note { Note }
 import ./predictor { Counts }
 import ./scanner { Scanner }
@@ -22,17 +22,17 @@ pub fn App.new(take note: Note, take other_notes: Counts) -> App {
 
 pub fn App.step(edit self) { @scanner.step() }
 
-pub fn App.press(edit self, switch: Switch) {
-  match switch {
-    :choose => @choose()
-    :back => @back_out()
+// Returns what the caller has to do, if the press chose something that the app can't do itself.
+pub fn App.press(edit self, switch: Switch) -> Request? {
+  if switch is :back {
+    @back_out()
+    return none
   }
-}
 
-fn App.choose(edit self) {
-  action = @scanner.choose() else return
+  action = try @scanner.choose()
   @perform(action)
   if not action.repeats() { @start_scan() }
+  if action is :request(request) { request } else { none }
 }
 
 // Leaves the row, or else the page.
@@ -55,5 +55,6 @@ fn App.perform(edit self, action: Action) {
     :change(wanted) => if not @note.apply(wanted) { @notice = "There's nothing there." }
     :undo => if not @note.undo() { @notice = "There's nothing to undo." }
     :turn_to(page) => @page = page
+    :request(_) => {}
   }
 }

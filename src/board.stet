@@ -4,12 +4,19 @@ import ./note { Edit, Motion, Note }
 import ./predictor { Counts }
 
 pub table Page | label: Str {
-  letters      | "Letters"
+  letters      | "Keep writing"
   numbers      | "Numbers…"
   moves        | "Move…"
+  quitting     | "Quit…"
 }
 
-pub type Action = change(Edit) | undo | turn_to(Page)
+// A choice that needs the disk, or ends the program.
+pub table Request | label: Str {
+  save            | "Save"
+  quit            | "Save and quit"
+}
+
+pub type Action = change(Edit) | undo | turn_to(Page) | request(Request)
 
 // The commonest letters are the fewest steps from the top left.
 const letter_rows = [" etihuk", "aosdwvx", "nrcfbjz", "lmgpyq'", ".,\n?!:-"]
@@ -27,14 +34,18 @@ const editing_row: List<Action> = [
   :change(:flip_case),
 ]
 
+const file_row: List<Action> = [:request(:save), :turn_to(:quitting)]
+
 pub fn rows(page: Page, note: Note, other_notes: Counts) -> List<List<Action>> {
   match page {
     :letters => word_rows(note, other_notes)
       + letter_rows.map(row => characters(row))
-      + [editing_row + [:turn_to(:numbers), :turn_to(:moves)]]
+      + [editing_row + [:turn_to(:numbers), :turn_to(:moves)], file_row]
     :numbers => number_rows.map(row => characters(row)) + [editing_row]
     :moves =>
       motion_rows.map(row => row.map(motion => Action.change(:move(motion)))) + [editing_row]
+    // The switches can't start the program again, so it takes a second choice to quit.
+    :quitting => [[:turn_to(:letters)], [:request(:quit)]]
   }
 }
 
@@ -62,6 +73,7 @@ pub fn Action.label(self, is_capital_next: Bool) -> Text {
     :change(:flip_case) => if is_capital_next { "Small" } else { "Capital" }
     :change(:move(motion)) => motion_label(motion)
     :undo => "Undo"
+    :request(request) => request.label
     :turn_to(page) => page.label
   }
 }

@@ -1,38 +1,40 @@
-// twoswitch
+// twoswitch FOLDER
 //
 // A text editor that's worked with two switches.
 import cli
 import io
 import screen_io { ScreenIo }
+import system
 import terminal
+import zone
 import extra/term_ui as ui
-import ./app { App }
-import ./note { Note }
-import ./predictor { Counts }
+import ./app { Switch }
+import ./desk { Desk }
+import ./folder { Folder }
 import ./view
 
-// Writes notes with two switches.
-data Options is cli.Cli {}
+// Writes a note for each day in FOLDER, with two switches.
+data Options { folder: cli.File }
+
+Options is cli.Cli { folder as "FOLDER" }
 
 // How long the program has to finish after a signal such as SIGTERM.
 const time_to_stop = 5s
 
 // `beat` counts presses and steps. It names the timer, so each of them starts a full wait.
-type State { app: App, beat: Size = 0 }
+type State { desk: Desk, beat: Size = 0 }
+
+fn State.press(edit self, switch: Switch) {
+  @desk.press(switch)
+  @beat += 1
+  if @desk.has_quit { ui.quit() }
+}
 
 fn handle_events(edit state: State) {
-  if ui.is_pressed(:char(' ')) {
-    state.app.press(:choose)
-    state.beat += 1
-  }
-
-  if ui.is_pressed(:enter) {
-    state.app.press(:back)
-    state.beat += 1
-  }
-
-  if state.app.scanner.highlight is not :resting and ui.after("step {state.beat}", 1s) {
-    state.app.step()
+  if ui.is_pressed(:char(' ')) { state.press(:choose) }
+  if ui.is_pressed(:enter) { state.press(:back) }
+  if state.desk.app.scanner.highlight is not :resting and ui.after("step {state.beat}", 1s) {
+    state.desk.app.step()
     state.beat += 1
   }
 }
@@ -43,7 +45,7 @@ fn run_on_screen(edit state: State) -> ui.Ending {
   (ending, received) = terminal.full_screen(time_to_stop, screen => with ScreenIo = screen.io() {
     ui.run(edit state, options, (edit draft, edit provider) => with ui.View = edit provider {
       handle_events(edit draft)
-      view.show(draft.app)
+      view.show(draft.desk.app, draft.desk.title())
     })
   })
 
@@ -53,8 +55,25 @@ fn run_on_screen(edit state: State) -> ui.Ending {
 }
 
 fn main() -> u8 {
-  _ = cli.read<Options>("twoswitch") catch e { return cli.report(e) }
-  var state = State { app: App.new(Note.new(""), Counts.new()) }
+  options = cli.read<Options>("twoswitch") catch e { return cli.report(e) }
+  local = zone.local(system.time_zone()) catch e { return io.report(1, "twoswitch: {e}") }
+  path = options.folder.path()
+  io.make_folders(path) catch e { return io.report(1, "twoswitch: {e}") }
+
+  // Two copies would save over each other's notes.
+  _lock = io.lock("{path}/", 0s) catch e {
+    if e.reason is :busy {
+      return io.report(1, "twoswitch: it's already running in that folder")
+    }
+
+    return io.report(1, "twoswitch: {e}")
+  }
+
+  opened = Desk.open(Folder.new(path), local.to_local(Clock.now()).date) catch e {
+    return io.report(1, "twoswitch: {e}")
+  }
+
+  var state = State { desk: opened }
   ending = run_on_screen(edit state) catch e {
     return io.report(1, "twoswitch: can't use the terminal: {e}")
   }

@@ -1,8 +1,11 @@
 // These tests run the real main on a simulated machine. Like the writer, they can only watch the
 // screen and press the switches.
 import tasks
+import time
 import extra/tui
-import server/scenarios { HostProcess, run_command, start_command }
+import server/scenarios {
+  HostProcess, main_host, read_file, run_command, start_command, write_file,
+}
 
 type Writer { process: HostProcess, pane: tui.Pane, bytes_seen: Size = 0 }
 
@@ -10,15 +13,17 @@ fn with_machine(files: [(Str, [u8])] = [], scene: fn()) {
   scenarios.run(main, autostart: false, files: files, scene)
 }
 
-fn Writer.start(arguments: Str = "") -> Writer {
+fn note_path() -> Text { "notes/{time.date(Clock.now())}.txt" }
+
+fn Writer.start(arguments: Str = "notes") -> Writer {
   process = start_command(arguments, has_terminal: true)
   var writer = Writer { process, pane: tui.Pane.new(80, 24, 0) }
   writer.wait(100ms)
   writer
 }
 
-fn Writer.wait(edit self, time: Duration) {
-  _ = tasks.sleep(time)
+fn Writer.wait(edit self, duration: Duration) {
+  _ = tasks.sleep(duration)
   output = @process.terminal_output()
   _ = @pane.push(output.bytes[@bytes_seen..])
   @bytes_seen = output.size
@@ -113,6 +118,88 @@ test "the back switch leaves a row, and writes nothing" with scenarios {
   })
 }
 
+test "a note is predicted from earlier ones, and saved with its count" with scenarios {
+  earlier = "Please open the window.\n\nPresses saved by prediction: 2\n"
+  with_machine(files: [("notes/monday.txt", earlier), ("notes/list.csv", "Eggs")], () => {
+    var writer = Writer.start()
+    expect writer.sees("· empty") and not writer.sees("Presses") and not writer.sees("Eggs")
+    writer.pick(["Please", "open"])
+    expect writer.sees("· not saved") and read_file(note_path()) is none
+    writer.pick(["Save"])
+    expect writer.sees("· saved")
+    expect read_file(note_path()) == "Please open \n\nPresses saved by prediction: 20\n"
+  })
+}
+
+test "quitting asks first and saves, and the note carries on next time" with scenarios {
+  with_machine(() => {
+    write_file(note_path(), "Tea \n\nPresses saved by prediction: 10\n")
+    var writer = Writer.start()
+    writer.pick(["Quit…", "Keep writing", "tea", "Quit…", "Save and quit"])
+    expect writer.process.wait_for_exit(1s) == 0
+    expect read_file(note_path()) == "Tea tea \n\nPresses saved by prediction: 16\n"
+    expect Writer.start().sees("Tea tea ▏")
+  })
+}
+
+test "a word that's saved and then undone isn't predicted the next day" with scenarios {
+  with_machine(() => {
+    var writer = Writer.start()
+    writer.pick(["O", "x", "Space", "Save", "Undo", "Undo", "Undo", "Quit…", "Save and quit"])
+    writer.wait(24h)
+    next_day = Writer.start()
+    expect next_day.sees("· empty") and not next_day.sees("Ox")
+  })
+}
+
+test "on a full disk it says so, doesn't quit, and can save later" with scenarios {
+  with_machine(() => {
+    var writer = Writer.start()
+    main_host().edit_disk((edit disk) => disk.free_bytes = 0)
+    writer.pick(["T", "Quit…", "Save and quit"])
+    expect writer.sees("NOT SAVED") and writer.sees("· not saved")
+    main_host().edit_disk((edit disk) => disk.free_bytes = 1 << 30)
+    writer.pick(["Save and quit"])
+    expect writer.process.wait_for_exit(1s) == 0
+    expect read_file(note_path()) == "T\n\nPresses saved by prediction: 0\n"
+  })
+}
+
+test "saving keeps what someone else has written in the file meanwhile" with scenarios {
+  with_machine(() => {
+    var writer = Writer.start()
+    for number, theirs in ["Out of milk. Jo", "Got milk. Jo"] {
+      write_file(note_path(), theirs)
+      writer.pick(["?", "Save"])
+      expect read_file(note_path().replace("txt", "{number + 1}.bak")) == theirs
+    }
+
+    writer.pick(["?", "Save"])
+    expect read_file(note_path().replace("txt", "3.bak")) is none
+  })
+}
+
+test "an unreadable note is named, and is never opened to be saved over" with scenarios {
+  with_machine(files: [("notes/old.txt", [0xff])], () => {
+    var writer = Writer.start()
+    expect writer.sees("Can't read old.txt")
+    writer.press("\x03")
+    write_file(note_path(), [0xff])
+    second = Writer.start()
+    expect second.process.wait_for_exit(1s) == 1 and second.sees("UTF-8")
+  })
+}
+
+test "a second copy won't start in the same folder" with scenarios {
+  with_machine(() => {
+    var first = Writer.start()
+    second = Writer.start()
+    expect second.process.wait_for_exit(1s) == 1 and second.sees("already running")
+    first.pick(["T", "Save"])
+    expect first.sees("· saved")
+  })
+}
+
 test "Ctrl-C isn't a success" with scenarios {
   with_machine(() => {
     var writer = Writer.start()
@@ -123,7 +210,7 @@ test "Ctrl-C isn't a success" with scenarios {
 
 test "it says so if there's no terminal" with scenarios {
   with_machine(() => {
-    ended = run_command("")
+    ended = run_command("notes")
     expect ended.exit_code == 1 and ended.stderr.contains("can't use the terminal")
   })
 }

@@ -29,13 +29,15 @@ pub type Note {
   pub readonly marks: List<Mark>,
   pub readonly cursor: Size,
   flips_case: Bool = false,
+  // What prediction had saved when the note was opened.
+  presses_saved_before: Int,
   // The change that would undo each edit, the latest last.
   undoings: List<Change> = [],
 } where cursor <= marks.size
 
-pub fn Note.new(text: Str) -> Note {
+pub fn Note.new(text: Str, presses_saved_before: Int = 0) -> Note {
   marks = text.char_list().map(char => Mark { char })
-  Note { marks, cursor: marks.size }
+  Note { marks, cursor: marks.size, presses_saved_before }
 }
 
 pub fn Note.chars(self) -> List<Char> { @marks.map(mark => mark.char) }
@@ -46,7 +48,9 @@ pub fn Note.after_cursor(self) -> List<Char> { @marks[@cursor..].map(mark => mar
 
 pub fn Note.text(self) -> Text { words.text_of(@chars()) }
 
-pub fn Note.presses_saved(self) -> Int { presses_per_choice * @marks.count(mark => mark.is_free) }
+pub fn Note.presses_saved(self) -> Int {
+  @presses_saved_before + presses_per_choice * @marks.count(mark => mark.is_free)
+}
 
 // Returns whether the next letter would be a capital.
 pub fn Note.is_capital_next(self) -> Bool {
@@ -100,6 +104,7 @@ fn Note.make(edit self, change: Change) -> Change {
     marks: @marks[..change.start] + change.marks + @marks[change.end..],
     cursor: change.cursor,
     flips_case: change.flips_case,
+    presses_saved_before: @presses_saved_before,
     undoings: replace(edit @undoings, []),
   }
 

@@ -16,8 +16,8 @@ const chosen_row = Style { color: :yellow, bold: true }
 const muted = Style { dim: true }
 const cursor = Run { text: "▏", style: Style { color: :yellow, bold: true } }
 
-pub fn show(state: App) {
-  ui.panel("Note", height: :fill, padding: (1, 0), () => {
+pub fn show(state: App, title: Str) {
+  ui.panel(title, height: :fill, padding: (1, 0), () => {
     ui.canvas((edit frame) => draw_note(edit frame, state.note))
   })
 

@@ -8,7 +8,7 @@ fn app_with(text: Str, earlier: Str = "") -> App {
 
 fn frame_of(state: App, size: (Int, Int) = (80, 24)) -> Frame {
   var session = ui.Session.new(size)
-  session.render((edit provider) => with ui.View = edit provider { show(state) })
+  session.render((edit provider) => with ui.View = edit provider { show(state, "Note") })
 }
 
 fn highlighted_words(state: App) -> Text {
@@ -21,7 +21,7 @@ test "the highlight covers a whole row, and then one choice" {
   state.step()
   state.step()
   expect highlighted_words(state) == "a o s d w v x"
-  state.press(:choose)
+  _ = state.press(:choose)
   state.step()
   expect highlighted_words(state) == "o"
   expect frame_of(state).text().contains("[Space] o")
@@ -49,6 +49,6 @@ test "a word that's too long for its cell is named in full before it's chosen" {
     "Give h",
     earlier: "hydrochlorothiazide hydroxychloroquine hydroxycarbamide hydroxocobalamin hydrocortisone",
   )
-  state.press(:choose)
+  _ = state.press(:choose)
   expect frame_of(state).text().contains("[Space] hydrochlorothiazide")
 }

@@ -1,0 +1,49 @@
+// The folder of notes, which has a file for each day.
+import io
+import time { Date }
+import ./note_file
+import ./predictor { Counts }
+
+pub type Folder { path: Path }
+
+pub fn Folder.new(path: Path) -> Folder { Folder { path } }
+
+// Returns none if that day has no note.
+pub fn Folder.read_note(self, day: Date) -> Text? {
+  io.read_text("{@path}/{day}.txt") catch io.Error { reason: :missing, .. } { none }
+}
+
+// `known` is the version that the writer has seen. If someone has changed the file since, their
+// version is kept beside it, and this returns that copy's name.
+pub fn Folder.save_note(self, day: Date, text: Str, known: Text?) -> Text? {
+  found = io.read("{@path}/{day}.txt") catch io.Error { reason: :missing, .. } { List<u8>() }
+  is_someone_elses = not found.is_empty() and found != text and found != (known else "")
+  copy_name = if is_someone_elses { some(@keep_copy(day, found)) } else { none }
+  io.save("{@path}/{day}.txt", text)
+  copy_name
+}
+
+fn Folder.keep_copy(self, day: Date, contents: [u8]) -> Text {
+  var number = 1
+  while io.exists("{@path}/{day}.{number}.bak") { number += 1 }
+  name = "{day}.{number}.bak"
+  io.save_new("{@path}/{name}", contents)
+  name
+}
+
+// Counts the words of every text file but this day's, which is counted as it's edited. A file that
+// can't be read mustn't stop the writing, so it's only named in the list that's returned.
+pub fn Folder.learn_other_notes(self, day: Date) -> (Counts, List<Text>) {
+  var counts = Counts.new(), unreadable = List<Text>()
+  for name in io.list_names(@path) {
+    if not name.ends_with(".txt") or name.starts_with(".") or name == "{day}.txt" { continue }
+    file = io.read_text("{@path}/{name}") catch _ {
+      unreadable.push(name)
+      continue
+    }
+
+    counts.learn(note_file.decode(file).text.char_list())
+  }
+
+  (counts, unreadable)
+}

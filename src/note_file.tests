@@ -1,0 +1,24 @@
+test "a note is its text and then its count" {
+  expect Contents { text: "Tea at 8.", presses_saved: 6 }.encode()
+    == "Tea at 8.\n\nPresses saved by prediction: 6\n"
+}
+
+test "a note reads back exactly" (lines: List<Text>, presses_saved: Size) {
+  // `decode` is the only way that outside text gets into a note, so no note has a CR or a BOM.
+  text = lines.join("\n").replace("\r", "").replace("\u{feff}", "")
+  contents = Contents { text, presses_saved }
+  expect decode(contents.encode()) == contents
+}
+
+test "a line of the writer's that looks like the count stays in the text" {
+  contents = Contents { text: "Presses saved by prediction: 9\n", presses_saved: 2 }
+  expect decode(contents.encode()) == contents
+}
+
+test "a note from another editor loses none of its words" {
+  expect decode("\u{feff}Tea\r\nMilk\r\n") == Contents { text: "Tea\nMilk\n" }
+  expect decode("Tea\n\nPresses saved by prediction: 4\nDone. Jo\n")
+    == Contents { text: "Tea\nDone. Jo", presses_saved: 4 }
+  expect decode("Presses saved by prediction: -1")
+    == Contents { text: "Presses saved by prediction: -1" }
+}
