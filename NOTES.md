@@ -27,3 +27,4 @@
 - If a save fails, the program says so and doesn't quit.
 - Only one copy of the program runs in a folder at a time.
 - A file that isn't UTF-8 is named on the screen and not learned from. If it's the day's own note, it isn't opened.
+- The highlight waits while a switch is held, and after a press its first stop is longer by the hold time.

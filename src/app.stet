@@ -3,8 +3,7 @@ import ./board { Action, Page, Request }
 import ./note { Note }
 import ./predictor { Counts }
 import ./scanner { Scanner }
-
-pub type Switch = choose | back
+import ./switches { Switch }
 
 pub type App {
   pub readonly note: Note,

@@ -1,10 +1,11 @@
 // Joins the app to the folder: opens a day's note, and carries out the choices that need the disk.
 import time { Date }
 import zone
-import ./app { App, Switch }
+import ./app { App }
 import ./folder { Folder }
 import ./note { Note }
 import ./note_file { Contents }
+import ./switches { Switch }
 
 pub type Desk {
   pub app: App,

@@ -8,44 +8,36 @@ import system
 import terminal
 import zone
 import extra/term_ui as ui
-import ./app { Switch }
+import extra/tui { Keystroke }
+import ./controls { Controls, Keys }
 import ./desk { Desk }
 import ./folder { Folder }
 import ./view
 
 // Writes a note for each day in FOLDER, with two switches.
-data Options { folder: cli.File }
+data Options {
+  folder: cli.File,
+  choose: Keystroke = Keystroke { key: :char(' ') },  // the key that the choose switch sends
+  back: Keystroke = Keystroke { key: :enter },  // the key that the back switch sends
+  hold: Duration = 700ms,  // how long after a press the same switch is ignored
+} where choose != back, "the two switches need different keys"
 
-Options is cli.Cli { folder as "FOLDER" }
+Options is cli.Cli {
+  folder as "FOLDER", choose as "--choose KEY", back as "--back KEY"
+}
 
 // How long the program has to finish after a signal such as SIGTERM.
 const time_to_stop = 5s
 
-// `beat` counts presses and steps. It names the timer, so each of them starts a full wait.
-type State { desk: Desk, beat: Size = 0 }
-
-fn State.press(edit self, switch: Switch) {
-  @desk.press(switch)
-  @beat += 1
-  if @desk.has_quit { ui.quit() }
-}
-
-fn handle_events(edit state: State) {
-  if ui.is_pressed(:char(' ')) { state.press(:choose) }
-  if ui.is_pressed(:enter) { state.press(:back) }
-  if state.desk.app.scanner.highlight is not :resting and ui.after("step {state.beat}", 1s) {
-    state.desk.app.step()
-    state.beat += 1
-  }
-}
+type State { desk: Desk, controls: Controls }
 
 // Takes over the terminal, runs the editor until it ends, and then puts the terminal back.
 fn run_on_screen(edit state: State) -> ui.Ending {
-  options = ui.Options { uses_mouse: false }
+  options = ui.Options { uses_mouse: false, uses_alt: false }
   (ending, received) = terminal.full_screen(time_to_stop, screen => with ScreenIo = screen.io() {
     ui.run(edit state, options, (edit draft, edit provider) => with ui.View = edit provider {
-      handle_events(edit draft)
-      view.show(draft.desk.app, draft.desk.title())
+      draft.controls.handle_events(edit draft.desk)
+      view.show(draft.desk.app, draft.desk.title(), draft.controls.keys)
     })
   })
 
@@ -73,7 +65,8 @@ fn main() -> u8 {
     return io.report(1, "twoswitch: {e}")
   }
 
-  var state = State { desk: opened }
+  keys = Keys { choose: options.choose, back: options.back }
+  var state = State { desk: opened, controls: Controls.new(keys, options.hold) }
   ending = run_on_screen(edit state) catch e {
     return io.report(1, "twoswitch: can't use the terminal: {e}")
   }

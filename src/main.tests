@@ -7,6 +7,8 @@ import server/scenarios {
   HostProcess, main_host, read_file, run_command, start_command, write_file,
 }
 
+const hold = 700ms
+
 type Writer { process: HostProcess, pane: tui.Pane, bytes_seen: Size = 0 }
 
 fn with_machine(files: [(Str, [u8])] = [], scene: fn()) {
@@ -43,7 +45,7 @@ fn Writer.press(edit self, key: Str) {
 }
 
 fn Writer.back(edit self) {
-  @wait(750ms)
+  @wait(hold)
   @press("\r")
 }
 
@@ -56,6 +58,7 @@ fn Writer.pick(edit self, labels: [Str]) {
 }
 
 fn Writer.press_at(edit self, label: Str) {
+  @wait(hold)
   for _ in 0..200 {
     @wait(250ms)
     if @highlight().any(shown => shown == label) { return @press(" ") }
@@ -197,6 +200,39 @@ test "a second copy won't start in the same folder" with scenarios {
     expect second.process.wait_for_exit(1s) == 1 and second.sees("already running")
     first.pick(["T", "Save"])
     expect first.sees("· saved")
+  })
+}
+
+test "a switch that's held writes nothing more, and the highlight waits for it" with scenarios {
+  with_machine(() => {
+    var writer = Writer.start()
+    writer.press_at("A")
+    writer.wait(400ms)
+    for _ in 0..30 { writer.press(" ") }
+    expect writer.highlight() == ["A"] and writer.sees("· empty")
+  })
+}
+
+test "presses made while the machine stalls can't choose what wasn't shown" with scenarios {
+  with_machine(() => {
+    var writer = Writer.start()
+    main_host().pause(5s)
+    writer.wait(3s)
+    writer.press(" ")
+    writer.wait(1s)
+    writer.press(" ")
+    writer.wait(1s)
+    expect writer.highlight() == ["Space"] and writer.sees("· empty")
+  })
+}
+
+test "the switches can send other keys, and no others do anything" with scenarios {
+  with_machine(() => {
+    var writer = Writer.start("notes --choose 1 --back f2 --hold 0s")
+    writer.press(" \rq11")
+    writer.press("1\x1bOQ")
+    expect writer.sees("│  ▏") and writer.sees("[1] this row")
+    expect run_command("notes --back space").stderr.contains("different keys")
   })
 }
 

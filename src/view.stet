@@ -3,6 +3,7 @@ import unicode
 import extra/term_ui as ui
 import extra/tui { Frame, Run, Style }
 import ./app { App }
+import ./controls { Keys }
 import ./note { Note }
 import ./scanner { Highlight }
 import ./words
@@ -16,7 +17,7 @@ const chosen_row = Style { color: :yellow, bold: true }
 const muted = Style { dim: true }
 const cursor = Run { text: "▏", style: Style { color: :yellow, bold: true } }
 
-pub fn show(state: App, title: Str) {
+pub fn show(state: App, title: Str, keys: Keys) {
   ui.panel(title, height: :fill, padding: (1, 0), () => {
     ui.canvas((edit frame) => draw_note(edit frame, state.note))
   })
@@ -28,7 +29,7 @@ pub fn show(state: App, title: Str) {
 
   ui.canvas(height: :fixed(board_rows), (edit frame) => draw_board(edit frame, state))
   ui.separator()
-  ui.label(switch_help(state))
+  ui.label(switch_help(state, keys))
 }
 
 // Shows the part of the note that's around the cursor.
@@ -80,7 +81,7 @@ fn cell_style(highlight: Highlight, row: Size, column: Size) -> Style {
 }
 
 // Says what each switch would do now. A choice is named in full, since its cell may be too narrow.
-fn switch_help(state: App) -> Text {
+fn switch_help(state: App, keys: Keys) -> Text {
   (back, choose) = match state.scanner.highlight {
     :resting => ("carry on", Text("carry on"))
     :row(_) =>
@@ -89,5 +90,5 @@ fn switch_help(state: App) -> Text {
       ("leave the row", state.scanner.rows[row][column].label(state.note.is_capital_next()))
   }
 
-  " [Enter] {back.pad_end(16)} [Space] {choose}"
+  " [{keys.back}] {back.pad_end(16)} [{keys.choose}] {choose}"
 }

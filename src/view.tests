@@ -1,5 +1,7 @@
 import ./predictor { Counts }
 
+const keys = Keys { choose: tui.Keystroke { key: :char(' ') }, back: tui.Keystroke { key: :enter } }
+
 fn app_with(text: Str, earlier: Str = "") -> App {
   var counts = Counts.new()
   counts.learn(earlier.char_list())
@@ -8,7 +10,7 @@ fn app_with(text: Str, earlier: Str = "") -> App {
 
 fn frame_of(state: App, size: (Int, Int) = (80, 24)) -> Frame {
   var session = ui.Session.new(size)
-  session.render((edit provider) => with ui.View = edit provider { show(state, "Note") })
+  session.render((edit provider) => with ui.View = edit provider { show(state, "Note", keys) })
 }
 
 fn highlighted_words(state: App) -> Text {
@@ -24,7 +26,7 @@ test "the highlight covers a whole row, and then one choice" {
   _ = state.press(:choose)
   state.step()
   expect highlighted_words(state) == "o"
-  expect frame_of(state).text().contains("[Space] o")
+  expect frame_of(state).text().contains("[space] o")
 }
 
 test "a screen of any size can be drawn" (text: Text, columns: u8, rows: u8) {
@@ -50,5 +52,5 @@ test "a word that's too long for its cell is named in full before it's chosen" {
     earlier: "hydrochlorothiazide hydroxychloroquine hydroxycarbamide hydroxocobalamin hydrocortisone",
   )
   _ = state.press(:choose)
-  expect frame_of(state).text().contains("[Space] hydrochlorothiazide")
+  expect frame_of(state).text().contains("[space] hydrochlorothiazide")
 }

@@ -1,0 +1,21 @@
+// Returns the times, in milliseconds, at which the choose switch counts.
+fn counted(hold: Duration, times: [Int]) -> List<Int> {
+  var filter = Filter.new(hold)
+  times.filter(ms => filter.is_new_press(:choose, 1ms * ms))
+}
+
+test "a switch that's held counts once" {
+  repeats = List.filled_by(100, at => 660 + at * 40)
+  expect counted(700ms, [0] + repeats + [6000]) == [0, 6000]
+}
+
+test "pressing again too soon doesn't lock the switch out" {
+  expect counted(700ms, [0, 20, 400, 800, 1200, 1600]) == [0, 800, 1600]
+}
+
+test "with no hold, every press counts" { expect counted(0s, [0, 0, 1]) == [0, 0, 1] }
+
+test "the other switch counts at once" {
+  var filter = Filter.new(700ms)
+  expect filter.is_new_press(:choose, 0s) and filter.is_new_press(:back, 10ms)
+}
