@@ -28,3 +28,5 @@
 - Only one copy of the program runs in a folder at a time.
 - A file that isn't UTF-8 is named on the screen and not learned from. If it's the day's own note, it isn't opened.
 - The highlight waits while a switch is held, and after a press its first stop is longer by the hold time.
+- Every change is kept at once in DATE.draft, and comes back when that day is next opened. The note's own file changes only when it's saved. Saving a draft that came back keeps the file that it replaces as a .bak.
+- If even the draft can't be written when the program ends, the note is printed.

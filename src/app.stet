@@ -11,12 +11,17 @@ pub type App {
   pub readonly page: Page = :letters,
   pub readonly scanner: Scanner<Action>,
   // Stays on the screen until the next choice.
-  pub notice: Text = "",
+  pub readonly notice: Text = "",
 }
 
 pub fn App.new(take note: Note, take other_notes: Counts) -> App {
   scanner = Scanner.new(board.rows(:letters, note, other_notes))
   App { note, other_notes: Frozen.of(other_notes), scanner }
+}
+
+pub fn App.tell(edit self, news: Str) {
+  if not @notice.is_empty() { @notice.push(' ') }
+  @notice.add(news)
 }
 
 pub fn App.step(edit self) { @scanner.step() }

@@ -2,6 +2,7 @@
 import time { Date }
 import zone
 import ./app { App }
+import ./board { Request }
 import ./folder { Folder }
 import ./note { Note }
 import ./note_file { Contents }
@@ -11,27 +12,65 @@ pub type Desk {
   pub app: App,
   folder: Folder,
   day: Date,
-  // The note's file as it was last read or written, if there was one.
+  // The note's file as the writer last saw it, if he has.
   file: Text?,
-  // What that file says. It's none after a save that failed, which may have left either version.
+  // What the note's file says. It's none after a save that failed, which may have left either
+  // version.
   saved: Contents?,
+  draft: Draft,
   pub readonly has_quit: Bool = false,
 }
+
+// What's in the draft's file.
+type Draft = absent | holds(Contents) | unknown
 
 pub fn Desk.open(folder: Folder, day: Date) -> Desk {
   file = folder.read_note(day)
   saved = note_file.decode(file else "")
+  recovered = folder.read_draft(day).map(text => note_file.decode(text))
+  contents = recovered else saved
   (other_notes, unreadable) = folder.learn_other_notes(day)
-  var opened = App.new(Note.new(saved.text, saved.presses_saved), other_notes)
+
+  var opened = App.new(Note.new(contents.text, contents.presses_saved), other_notes)
+  if contents != saved { opened.tell("Your unsaved changes are back.") }
   if not unreadable.is_empty() {
-    opened.notice = "Can't read {unreadable.join(", ")}, so its words aren't predicted."
+    opened.tell("Can't read {unreadable.join(", ")}, so its words aren't predicted.")
   }
 
-  Desk { app: opened, folder, day, file, saved }
+  Desk {
+    app: opened,
+    folder,
+    day,
+    // A draft hides the file, which someone may have changed since the draft was made.
+    file: if contents == saved { file } else { none },
+    saved,
+    draft: if recovered is some(found) { :holds(found) } else { :absent },
+  }
 }
 
 pub fn Desk.press(edit self, switch: Switch) {
-  request = @app.press(switch) else return
+  if @app.press(switch) is some(request) { @carry_out(request) }
+  @update_draft() catch e {
+    if @app.notice.is_empty() { @app.tell("Can't keep a draft: {e}") }
+  }
+}
+
+// Makes sure that the disk has the note as it stands, in the draft if it isn't saved.
+pub fn Desk.update_draft(edit self) {
+  wanted: Draft = if @is_saved() { :absent } else { :holds(@contents()) }
+  if wanted == @draft { return }
+
+  @draft = :unknown
+  if wanted is :holds(contents) {
+    @folder.save_draft(@day, contents.encode())
+  } else {
+    @folder.remove_draft(@day)
+  }
+
+  @draft = wanted
+}
+
+fn Desk.carry_out(edit self, request: Request) {
   match request {
     :save => _ = @save()
     :quit => @has_quit = @is_saved() or @save()
@@ -39,7 +78,14 @@ pub fn Desk.press(edit self, switch: Switch) {
 }
 
 pub fn Desk.title(self) -> Text {
-  status = if not @is_saved() { "not saved" } else if @file is none { "empty" } else { "saved" }
+  status = if not @is_saved() {
+    "not saved"
+  } else if @app.note.marks.is_empty() {
+    "empty"
+  } else {
+    "saved"
+  }
+
   "{zone.format("%A %-d %B %Y", @day.start_of_day())} · {status}"
 }
 
@@ -55,15 +101,14 @@ fn Desk.save(edit self) -> Bool {
   file = contents.encode()
   copy_name = @folder.save_note(@day, file, @file) catch e {
     @saved = none
-    @app.notice = "NOT SAVED: {e}"
+    @app.tell("NOT SAVED: {e}")
     return false
   }
 
-  (@file, @saved) = (file, contents)
-  @app.notice = "Saved {@day}.txt."
-  if copy_name is some(name) {
-    @app.notice += " It had changed, so the other version is in {name}."
-  }
+  // Forgetting the draft has it removed, even if it's one that a panic left unrecorded.
+  (@file, @saved, @draft) = (file, contents, :unknown)
+  @app.tell("Saved {@day}.txt.")
+  if copy_name is some(name) { @app.tell("The version that it replaced is in {name}.") }
 
   true
 }

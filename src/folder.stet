@@ -1,4 +1,5 @@
-// The folder of notes, which has a file for each day.
+// The folder of notes, which has a file for each day. Changes that aren't saved yet go in a draft
+// beside it, so that the assistants never read half an instruction.
 import io
 import time { Date }
 import ./note_file
@@ -12,6 +13,14 @@ pub fn Folder.new(path: Path) -> Folder { Folder { path } }
 pub fn Folder.read_note(self, day: Date) -> Text? {
   io.read_text("{@path}/{day}.txt") catch io.Error { reason: :missing, .. } { none }
 }
+
+pub fn Folder.read_draft(self, day: Date) -> Text? {
+  io.read_text("{@path}/{day}.draft") catch io.Error { reason: :missing, .. } { none }
+}
+
+pub fn Folder.save_draft(self, day: Date, text: Str) { io.save("{@path}/{day}.draft", text) }
+
+pub fn Folder.remove_draft(self, day: Date) { io.remove("{@path}/{day}.draft") }
 
 // `known` is the version that the writer has seen. If someone has changed the file since, their
 // version is kept beside it, and this returns that copy's name.

@@ -3,6 +3,7 @@
 // A text editor that's worked with two switches.
 import cli
 import io
+import printf
 import screen_io { ScreenIo }
 import system
 import terminal
@@ -69,6 +70,14 @@ fn main() -> u8 {
   var state = State { desk: opened, controls: Controls.new(keys, options.hold) }
   ending = run_on_screen(edit state) catch e {
     return io.report(1, "twoswitch: can't use the terminal: {e}")
+  }
+
+  state.desk.update_draft() catch e {
+    for line in state.desk.app.note.text().lines() {
+      Console.print(printf.replace_control_chars(line))
+    }
+
+    return io.report(1, "twoswitch: can't update the draft, so the note is printed above: {e}")
   }
 
   match ending {

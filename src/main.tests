@@ -4,7 +4,7 @@ import tasks
 import time
 import extra/tui
 import server/scenarios {
-  HostProcess, main_host, read_file, run_command, start_command, write_file,
+  HostProcess, main_host, power_loss, read_file, run_command, start_command, write_file,
 }
 
 const hold = 700ms
@@ -58,13 +58,24 @@ fn Writer.pick(edit self, labels: [Str]) {
 }
 
 fn Writer.press_at(edit self, label: Str) {
+  if not @reaches(label) {
+    panic("the highlight never reached {label}:\n{@pane.frame(0).text()}")
+  }
+}
+
+// Presses the switch when the label is highlighted. Returns false if it never is.
+fn Writer.reaches(edit self, label: Str) -> Bool {
   @wait(hold)
   for _ in 0..200 {
     @wait(250ms)
-    if @highlight().any(shown => shown == label) { return @press(" ") }
+    if @process.exit_code() is not none { return false }
+    if @highlight().any(shown => shown == label) {
+      @press(" ")
+      return true
+    }
   }
 
-  panic("the highlight never reached {label}:\n{@pane.frame(0).text()}")
+  false
 }
 
 test "letters are written by choosing a row and then a letter" with scenarios {
@@ -233,6 +244,76 @@ test "the switches can send other keys, and no others do anything" with scenario
     writer.press("1\x1bOQ")
     expect writer.sees("│  ▏") and writer.sees("[1] this row")
     expect run_command("notes --back space").stderr.contains("different keys")
+  })
+}
+
+test "unsaved writing comes back however the program ends, and isn't in the note" with scenarios {
+  with_machine(() => {
+    write_file(note_path(), "Tea")
+    var writer = Writer.start()
+    writer.pick(["m"])
+    writer.process.signal(each(:kill, :term, :hup))
+    writer.wait(1s)
+    expect read_file(note_path()) == "Tea"
+
+    write_file(note_path(), "Tea. Done, Jo")
+    writer = Writer.start()
+    expect writer.sees("Team▏") and writer.sees("· not saved")
+    writer.pick(["Save"])
+    expect read_file(note_path().replace("txt", "1.bak")) == "Tea. Done, Jo"
+    expect read_file(note_path().replace("txt", "draft")) is none
+  })
+}
+
+test "a choice that was undone doesn't come back from the draft" with scenarios {
+  with_machine(() => {
+    var writer = Writer.start()
+    writer.pick(["T", "Undo"])
+    writer.process.signal(:kill)
+    writer.wait(1s)
+    expect Writer.start().sees("· empty")
+  })
+}
+
+test "a note that can't be kept at all is printed at the end" with scenarios {
+  with_machine(() => {
+    write_file(note_path(), "Tea\nMilk")
+    var writer = Writer.start()
+    main_host().edit_disk((edit disk) => disk.free_bytes = 0)
+    writer.pick(["y"])
+    expect writer.sees("Can't keep a draft")
+    writer.press("\x03")
+    expect writer.process.wait_for_exit(1s) == 1 and writer.sees("Tea\nMilky")
+  })
+}
+
+test "whatever fails, the note is whole, and what the screen called kept is kept" with scenarios {
+  with_machine(() => {
+    write_file(note_path(), "Tea")
+    var writer = Writer.start(), shown = "Tea", was_kept = false
+    simulate(() => {
+      if writer.reaches("m") and writer.reaches("m") {
+        if writer.sees("Team▏") { (shown, was_kept) = ("Team", not writer.sees("Can't keep")) }
+        _ = writer.reaches("Save") and writer.reaches("Save")
+      }
+    })
+
+    // A pause may have held up the last frame. After a panic, a choice is dropped, and the screen
+    // goes on showing the old text.
+    writer.wait(1s)
+    if writer.sees("Team▏") { shown = "Team" }
+    was_saved = writer.sees("Saved")
+
+    power_loss()
+    file = read_file(note_path())
+    expect file == "{shown}\n\nPresses saved by prediction: 0\n"
+      or (not was_saved and file == "Tea")
+    again = Writer.start()
+    if was_kept or was_saved {
+      expect again.sees("{shown}▏")
+    } else {
+      expect again.sees("Tea▏") or again.sees("Team▏")
+    }
   })
 }
 
