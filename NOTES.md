@@ -30,3 +30,4 @@
 - The highlight waits while a switch is held, and after a press its first stop is longer by the hold time.
 - Every change is kept at once in DATE.draft, and comes back when that day is next opened. The note's own file changes only when it's saved. Saving a draft that came back keeps the file that it replaces as a .bak.
 - If even the draft can't be written when the program ends, the note is printed.
+- The pace goes from 0.2 to 10 seconds a step, and is kept in the folder's file `pace`, in milliseconds.

@@ -1,6 +1,7 @@
 // What the two switches and the passing of time do. This module has no screen, clock or files.
 import ./board { Action, Page, Request }
 import ./note { Note }
+import ./pace { Pace }
 import ./predictor { Counts }
 import ./scanner { Scanner }
 import ./switches { Switch }
@@ -10,13 +11,14 @@ pub type App {
   other_notes: Frozen<Counts>,
   pub readonly page: Page = :letters,
   pub readonly scanner: Scanner<Action>,
+  pub readonly pace: Pace,
   // Stays on the screen until the next choice.
   pub readonly notice: Text = "",
 }
 
-pub fn App.new(take note: Note, take other_notes: Counts) -> App {
+pub fn App.new(take note: Note, take other_notes: Counts, starting_pace: Pace = pace.usual) -> App {
   scanner = Scanner.new(board.rows(:letters, note, other_notes))
-  App { note, other_notes: Frozen.of(other_notes), scanner }
+  App { note, other_notes: Frozen.of(other_notes), scanner, pace: starting_pace }
 }
 
 pub fn App.tell(edit self, news: Str) {
@@ -39,8 +41,10 @@ pub fn App.press(edit self, switch: Switch) -> Request? {
   if action is :request(request) { request } else { none }
 }
 
-// Leaves the row, or else the page.
+// Leaves the row, or else the page. At rest it slows the pace, since a writer who can't keep up
+// couldn't choose Slower.
 fn App.back_out(edit self) {
+  if @scanner.highlight is :resting { @perform(:slower) }
   if @scanner.highlight is :row(_) and @page != :letters {
     @page = :letters
     @start_scan()
@@ -58,7 +62,13 @@ fn App.perform(edit self, action: Action) {
   match action {
     :change(wanted) => if not @note.apply(wanted) { @notice = "There's nothing there." }
     :undo => if not @note.undo() { @notice = "There's nothing to undo." }
+    :slower => @change_pace(pace.slower(@pace))
+    :faster => @change_pace(pace.faster(@pace))
     :turn_to(page) => @page = page
     :request(_) => {}
   }
+}
+
+fn App.change_pace(edit self, wanted: Pace?) {
+  if wanted is some(next) { @pace = next } else { @notice = "The pace can't go any further." }
 }

@@ -16,7 +16,7 @@ pub table Request | label: Str {
   quit            | "Save and quit"
 }
 
-pub type Action = change(Edit) | undo | turn_to(Page) | request(Request)
+pub type Action = change(Edit) | undo | slower | faster | turn_to(Page) | request(Request)
 
 // The commonest letters are the fewest steps from the top left.
 const letter_rows = [" etihuk", "aosdwvx", "nrcfbjz", "lmgpyq'", ".,\n?!:-"]
@@ -34,7 +34,7 @@ const editing_row: List<Action> = [
   :change(:flip_case),
 ]
 
-const file_row: List<Action> = [:request(:save), :turn_to(:quitting)]
+const file_row: List<Action> = [:request(:save), :slower, :faster, :turn_to(:quitting)]
 
 pub fn rows(page: Page, note: Note, other_notes: Counts) -> List<List<Action>> {
   match page {
@@ -57,7 +57,7 @@ fn word_rows(note: Note, other_notes: Counts) -> List<List<Action>> {
 }
 
 // The highlight stays on a choice that's often wanted several times, so that one press repeats it.
-pub fn Action.repeats(self) -> Bool { self is :change(:move(_)) }
+pub fn Action.repeats(self) -> Bool { self is :change(:move(_)) | :slower | :faster }
 
 fn characters(row: Str) -> List<Action> { row.char_list().map(char => Action.change(:write(char))) }
 
@@ -73,6 +73,8 @@ pub fn Action.label(self, is_capital_next: Bool) -> Text {
     :change(:flip_case) => if is_capital_next { "Small" } else { "Capital" }
     :change(:move(motion)) => motion_label(motion)
     :undo => "Undo"
+    :slower => "Slower"
+    :faster => "Faster"
     :request(request) => request.label
     :turn_to(page) => page.label
   }

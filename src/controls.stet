@@ -38,7 +38,7 @@ fn Controls.press(edit self, edit desk: Desk, switch: Switch) {
 }
 
 fn Controls.keep_time(edit self, edit desk: Desk) {
-  pace = 1s
+  pace = Duration.from_ms(desk.app.pace)
   length = match @wait {
     // A switch doesn't count during the hold, so the first choice gets that much longer.
     :after_key => @filter.hold + pace - last_moment

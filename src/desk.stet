@@ -6,6 +6,7 @@ import ./board { Request }
 import ./folder { Folder }
 import ./note { Note }
 import ./note_file { Contents }
+import ./pace { Pace }
 import ./switches { Switch }
 
 pub type Desk {
@@ -24,14 +25,24 @@ pub type Desk {
 // What's in the draft's file.
 type Draft = absent | holds(Contents) | unknown
 
-pub fn Desk.open(folder: Folder, day: Date) -> Desk {
+pub fn Desk.start(folder: Folder, today: Date) -> Desk {
+  kept_pace = folder.read_pace() catch e {
+    var opened = Desk.open(folder, today, pace.usual)
+    opened.app.tell("Can't read the pace: {e}")
+    return opened
+  }
+
+  Desk.open(folder, today, kept_pace)
+}
+
+fn Desk.open(folder: Folder, day: Date, starting_pace: Pace) -> Desk {
   file = folder.read_note(day)
   saved = note_file.decode(file else "")
   recovered = folder.read_draft(day).map(text => note_file.decode(text))
   contents = recovered else saved
   (other_notes, unreadable) = folder.learn_other_notes(day)
 
-  var opened = App.new(Note.new(contents.text, contents.presses_saved), other_notes)
+  var opened = App.new(Note.new(contents.text, contents.presses_saved), other_notes, starting_pace)
   if contents != saved { opened.tell("Your unsaved changes are back.") }
   if not unreadable.is_empty() {
     opened.tell("Can't read {unreadable.join(", ")}, so its words aren't predicted.")
@@ -49,7 +60,12 @@ pub fn Desk.open(folder: Folder, day: Date) -> Desk {
 }
 
 pub fn Desk.press(edit self, switch: Switch) {
+  pace_before = @app.pace
   if @app.press(switch) is some(request) { @carry_out(request) }
+  if @app.pace != pace_before {
+    @folder.save_pace(@app.pace) catch e { @app.tell("Can't keep this pace for next time: {e}") }
+  }
+
   @update_draft() catch e {
     if @app.notice.is_empty() { @app.tell("Can't keep a draft: {e}") }
   }

@@ -3,6 +3,7 @@
 import io
 import time { Date }
 import ./note_file
+import ./pace { Pace }
 import ./predictor { Counts }
 
 pub type Folder { path: Path }
@@ -39,6 +40,13 @@ fn Folder.keep_copy(self, day: Date, contents: [u8]) -> Text {
   io.save_new("{@path}/{name}", contents)
   name
 }
+
+pub fn Folder.read_pace(self) -> Pace {
+  text = io.read_text("{@path}/pace") catch io.Error { reason: :missing, .. } { return pace.usual }
+  pace.parse(text) else fail io.error("{@path}/pace", :invalid)
+}
+
+pub fn Folder.save_pace(self, chosen: Pace) { io.save("{@path}/pace", "{chosen}\n") }
 
 // Counts the words of every text file but this day's, which is counted as it's edited. A file that
 // can't be read mustn't stop the writing, so it's only named in the list that's returned.

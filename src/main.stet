@@ -62,7 +62,7 @@ fn main() -> u8 {
     return io.report(1, "twoswitch: {e}")
   }
 
-  opened = Desk.open(Folder.new(path), local.to_local(Clock.now()).date) catch e {
+  opened = Desk.start(Folder.new(path), local.to_local(Clock.now()).date) catch e {
     return io.report(1, "twoswitch: {e}")
   }
 

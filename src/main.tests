@@ -317,6 +317,47 @@ test "whatever fails, the note is whole, and what the screen called kept is kept
   })
 }
 
+test "the highlight steps at the chosen pace, which is kept for next time" with scenarios {
+  with_machine(() => {
+    var writer = Writer.start()
+    writer.pick(["Faster"])
+    expect writer.sees("1 s a step")
+    writer.press_at("Slower")
+    writer.press_at("Slower")
+    writer.press("\x03")
+
+    writer = Writer.start()
+    expect writer.sees("1.5 s a step")
+    writer.press_at("A")
+    writer.wait(hold)
+    for (now, next) in [("A", "O"), ("O", "S"), ("S", "D")] {
+      writer.wait(1300ms)
+      expect writer.highlight() == [now]
+      writer.wait(200ms)
+      expect writer.highlight() == [next]
+    }
+  })
+}
+
+test "a pace that's too fast can be slowed with no timing at all" with scenarios {
+  with_machine(files: [("notes/pace", "200")], () => {
+    var writer = Writer.start()
+    for slower in ["0.25", "0.3", "0.4"] {
+      writer.wait(1m)
+      expect writer.highlight().is_empty() and writer.sees("carry on slower")
+      writer.back()
+      expect writer.sees("{slower} s a step")
+    }
+  })
+}
+
+test "a damaged pace doesn't stop the writing" with scenarios {
+  with_machine(files: [("notes/pace", "0")], () => {
+    writer = Writer.start()
+    expect writer.sees("Can't read the pace") and writer.sees("1.2 s a step")
+  })
+}
+
 test "Ctrl-C isn't a success" with scenarios {
   with_machine(() => {
     var writer = Writer.start()

@@ -24,6 +24,7 @@ pub fn show(state: App, title: Str, keys: Keys) {
 
   ui.row(gap: 2, padding: (1, 0), () => {
     ui.text(state.notice, style: Style { color: :cyan, bold: true }, width: :fill)
+    ui.label("{F64(state.pace) / 1000.0} s a step", style: muted)
     ui.label("{state.note.presses_saved().with_noun("press", "presses")} saved", style: muted)
   })
 
@@ -83,7 +84,7 @@ fn cell_style(highlight: Highlight, row: Size, column: Size) -> Style {
 // Says what each switch would do now. A choice is named in full, since its cell may be too narrow.
 fn switch_help(state: App, keys: Keys) -> Text {
   (back, choose) = match state.scanner.highlight {
-    :resting => ("carry on", Text("carry on"))
+    :resting => ("carry on slower", Text("carry on"))
     :row(_) =>
       (if state.page is :letters { "top row" } else { "back to letters" }, Text("this row"))
     :cell(row, column) =>
