@@ -31,3 +31,4 @@
 - Every change is kept at once in DATE.draft, and comes back when that day is next opened. The note's own file changes only when it's saved. Saving a draft that came back keeps the file that it replaces as a .bak.
 - If even the draft can't be written when the program ends, the note is printed.
 - The pace goes from 0.2 to 10 seconds a step, and is kept in the folder's file `pace`, in milliseconds.
+- Turning to another day saves the open note first, and stays on it if that fails. A note stays open past midnight.

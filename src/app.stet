@@ -21,6 +21,12 @@ pub fn App.new(take note: Note, take other_notes: Counts, starting_pace: Pace = 
   App { note, other_notes: Frozen.of(other_notes), scanner, pace: starting_pace }
 }
 
+// Shows another note, at the same pace and on the same page of the board.
+pub fn App.open(edit self, take note: Note, take other_notes: Counts) {
+  (@note, @other_notes) = (note, Frozen.of(other_notes))
+  @start_scan()
+}
+
 pub fn App.tell(edit self, news: Str) {
   if not @notice.is_empty() { @notice.push(' ') }
   @notice.add(news)

@@ -7,6 +7,7 @@ pub table Page | label: Str {
   letters      | "Keep writing"
   numbers      | "Numbers…"
   moves        | "Move…"
+  days         | "Day…"
   quitting     | "Quit…"
 }
 
@@ -14,6 +15,9 @@ pub table Page | label: Str {
 pub table Request | label: Str {
   save            | "Save"
   quit            | "Save and quit"
+  day_before      | "Day before"
+  day_after       | "Day after"
+  today           | "Today"
 }
 
 pub type Action = change(Edit) | undo | slower | faster | turn_to(Page) | request(Request)
@@ -34,7 +38,13 @@ const editing_row: List<Action> = [
   :change(:flip_case),
 ]
 
-const file_row: List<Action> = [:request(:save), :slower, :faster, :turn_to(:quitting)]
+const file_row: List<Action> = [
+  :request(:save),
+  :slower,
+  :faster,
+  :turn_to(:days),
+  :turn_to(:quitting),
+]
 
 pub fn rows(page: Page, note: Note, other_notes: Counts) -> List<List<Action>> {
   match page {
@@ -44,6 +54,7 @@ pub fn rows(page: Page, note: Note, other_notes: Counts) -> List<List<Action>> {
     :numbers => number_rows.map(row => characters(row)) + [editing_row]
     :moves =>
       motion_rows.map(row => row.map(motion => Action.change(:move(motion)))) + [editing_row]
+    :days => [[:request(:day_after), :request(:day_before), :request(:today)]]
     // The switches can't start the program again, so it takes a second choice to quit.
     :quitting => [[:turn_to(:letters)], [:request(:quit)]]
   }

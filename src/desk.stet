@@ -1,62 +1,81 @@
 // Joins the app to the folder: opens a day's note, and carries out the choices that need the disk.
 import time { Date }
-import zone
+import zone { Zone }
 import ./app { App }
 import ./board { Request }
 import ./folder { Folder }
 import ./note { Note }
 import ./note_file { Contents }
-import ./pace { Pace }
+import ./pace
+import ./predictor { Counts }
 import ./switches { Switch }
 
 pub type Desk {
   pub app: App,
   folder: Folder,
+  local: Frozen<Zone>,
   day: Date,
   // The note's file as the writer last saw it, if he has.
-  file: Text?,
+  file: Text? = none,
   // What the note's file says. It's none after a save that failed, which may have left either
   // version.
-  saved: Contents?,
-  draft: Draft,
+  saved: Contents? = none,
+  draft: Draft = :unknown,
   pub readonly has_quit: Bool = false,
 }
 
 // What's in the draft's file.
 type Draft = absent | holds(Contents) | unknown
 
-pub fn Desk.start(folder: Folder, today: Date) -> Desk {
+pub fn Desk.start(folder: Folder, take local: Zone) -> Desk {
+  today = local.to_local(Clock.now()).date
+  var problem: Text? = none
   kept_pace = folder.read_pace() catch e {
-    var opened = Desk.open(folder, today, pace.usual)
-    opened.app.tell("Can't read the pace: {e}")
-    return opened
+    problem = "Can't read the pace: {e}"
+    pace.usual
   }
 
-  Desk.open(folder, today, kept_pace)
+  var desk = Desk {
+    app: App.new(Note.new(""), Counts.new(), kept_pace),
+    folder,
+    local: Frozen.of(local),
+    day: today,
+  }
+
+  if problem is some(news) { desk.app.tell(news) }
+  desk.open(today)
+  desk
 }
 
-fn Desk.open(folder: Folder, day: Date, starting_pace: Pace) -> Desk {
-  file = folder.read_note(day)
+// Replaces the open note. All the reading comes first, so a failure changes nothing.
+fn Desk.open(edit self, day: Date) {
+  file = @folder.read_note(day)
   saved = note_file.decode(file else "")
-  recovered = folder.read_draft(day).map(text => note_file.decode(text))
+  recovered = @folder.read_draft(day).map(text => note_file.decode(text))
   contents = recovered else saved
-  (other_notes, unreadable) = folder.learn_other_notes(day)
+  (other_notes, unreadable) = @folder.learn_other_notes(day)
+  other_drafts = @folder.other_drafts(day)
 
-  var opened = App.new(Note.new(contents.text, contents.presses_saved), other_notes, starting_pace)
-  if contents != saved { opened.tell("Your unsaved changes are back.") }
-  if not unreadable.is_empty() {
-    opened.tell("Can't read {unreadable.join(", ")}, so its words aren't predicted.")
+  @app.open(Note.new(contents.text, contents.presses_saved), other_notes)
+  @day = day
+  @draft = if recovered is some(found) { :holds(found) } else { :absent }
+
+  // A draft hides the file, which someone may have changed since the draft was made.
+  @file = if contents == saved { file } else { none }
+  @saved = saved
+
+  if contents != saved { @app.tell("Your unsaved changes are back.") }
+  if not other_drafts.is_empty() {
+    @app.tell("Still not saved: {listed(other_drafts.map(other => "{other}"))}.")
   }
 
-  Desk {
-    app: opened,
-    folder,
-    day,
-    // A draft hides the file, which someone may have changed since the draft was made.
-    file: if contents == saved { file } else { none },
-    saved,
-    draft: if recovered is some(found) { :holds(found) } else { :absent },
-  }
+  if not unreadable.is_empty() { @app.tell("Can't read {listed(unreadable)} for prediction.") }
+}
+
+// A long list would push the note off the screen.
+fn listed(names: [Text]) -> Text {
+  if names.size <= 2 { return names.join(" and ") }
+  "{names[0]} and {names.size - 1} more"
 }
 
 pub fn Desk.press(edit self, switch: Switch) {
@@ -90,8 +109,26 @@ fn Desk.carry_out(edit self, request: Request) {
   match request {
     :save => _ = @save()
     :quit => @has_quit = @is_saved() or @save()
+    :day_before => @turn_to(@day.plus_days(-1))
+    :day_after => @turn_to(@day.plus_days(1))
+    :today => @turn_to(@today())
   }
 }
+
+// The note that's left is saved, so that the assistants don't go without it.
+fn Desk.turn_to(edit self, wanted: Date?) {
+  day = wanted else return @app.tell("The calendar ends here.")
+  if day == @day { return }
+  if not @is_saved() and not @save() { return }
+  {
+    @update_draft()
+    @open(day)
+  } catch e {
+    @app.tell("Can't open {day}: {e}")
+  }
+}
+
+fn Desk.today(self) -> Date { @local.to_local(Clock.now()).date }
 
 pub fn Desk.title(self) -> Text {
   status = if not @is_saved() {
@@ -102,7 +139,14 @@ pub fn Desk.title(self) -> Text {
     "saved"
   }
 
-  "{zone.format("%A %-d %B %Y", @day.start_of_day())} · {status}"
+  relative = match @day.day_number() - @today().day_number() {
+    -1 => " (yesterday)"
+    0 => " (today)"
+    1 => " (tomorrow)"
+    else => ""
+  }
+
+  "{zone.format("%A %-d %B %Y", @day.start_of_day())}{relative} · {status}"
 }
 
 fn Desk.contents(self) -> Contents {

@@ -23,6 +23,12 @@ pub fn Folder.save_draft(self, day: Date, text: Str) { io.save("{@path}/{day}.dr
 
 pub fn Folder.remove_draft(self, day: Date) { io.remove("{@path}/{day}.draft") }
 
+// Returns the days, other than this one, whose notes were left with unsaved changes.
+pub fn Folder.other_drafts(self, day: Date) -> List<Date> {
+  days = io.list_names(@path).filter_map(name => Date.parse(try name.strip_suffix(".draft")))
+  days.filter(other => other != day)
+}
+
 // `known` is the version that the writer has seen. If someone has changed the file since, their
 // version is kept beside it, and this returns that copy's name.
 pub fn Folder.save_note(self, day: Date, text: Str, known: Text?) -> Text? {

@@ -62,9 +62,7 @@ fn main() -> u8 {
     return io.report(1, "twoswitch: {e}")
   }
 
-  opened = Desk.start(Folder.new(path), local.to_local(Clock.now()).date) catch e {
-    return io.report(1, "twoswitch: {e}")
-  }
+  opened = Desk.start(Folder.new(path), local) catch e { return io.report(1, "twoswitch: {e}") }
 
   keys = Keys { choose: options.choose, back: options.back }
   var state = State { desk: opened, controls: Controls.new(keys, options.hold) }

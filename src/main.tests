@@ -15,7 +15,9 @@ fn with_machine(files: [(Str, [u8])] = [], scene: fn()) {
   scenarios.run(main, autostart: false, files: files, scene)
 }
 
-fn note_path() -> Text { "notes/{time.date(Clock.now())}.txt" }
+fn note_path(days_ahead: Int = 0) -> Text {
+  "notes/{time.date(Clock.now() + 24h * days_ahead)}.txt"
+}
 
 fn Writer.start(arguments: Str = "notes") -> Writer {
   process = start_command(arguments, has_terminal: true)
@@ -355,6 +357,57 @@ test "a damaged pace doesn't stop the writing" with scenarios {
   with_machine(files: [("notes/pace", "0")], () => {
     writer = Writer.start()
     expect writer.sees("Can't read the pace") and writer.sees("1.2 s a step")
+  })
+}
+
+test "turning to tomorrow saves today's note, and predicts from it" with scenarios {
+  with_machine(() => {
+    var writer = Writer.start()
+    writer.pick(["O", "x", "Day…", "Day after"])
+    expect writer.sees("(tomorrow) · empty")
+    expect read_file(note_path()) == "Ox\n\nPresses saved by prediction: 0\n"
+    writer.back()
+    writer.pick(["Ox", "Day…", "Today"])
+    expect writer.sees("(today) · saved") and writer.sees("Ox▏")
+    expect read_file(note_path(1)) == "Ox \n\nPresses saved by prediction: 4\n"
+
+    // Looking at a day doesn't make a note for it.
+    writer.pick(["Day before", "Today"])
+    expect read_file(note_path(-1)) is none
+  })
+}
+
+test "Today follows the clock if the program is left on overnight" with scenarios {
+  with_machine(() => {
+    var writer = Writer.start()
+    writer.wait(24h)
+    writer.press(" ")
+    expect writer.sees("(yesterday)")
+    writer.pick(["Day…", "Today"])
+    expect writer.sees("(today)")
+  })
+}
+
+test "a draft from another day is pointed out, and comes back on that day" with scenarios {
+  with_machine(() => {
+    write_file(note_path(-1).replace("txt", "draft"), "Tea")
+    var writer = Writer.start()
+    expect writer.sees("Still not saved")
+    writer.pick(["Day…", "Day before"])
+    expect writer.sees("Tea▏") and writer.sees("(yesterday) · not saved")
+  })
+}
+
+test "a note stays open if it can't be saved, or the next can't be read" with scenarios {
+  with_machine(() => {
+    write_file(note_path(1), [0xff])
+    var writer = Writer.start()
+    writer.pick(["T", "Day…", "Day after"])
+    expect writer.sees("Can't open") and writer.sees("(today) · saved")
+    writer.back()
+    main_host().edit_disk((edit disk) => disk.free_bytes = 0)
+    writer.pick(["e", "Day…", "Day before"])
+    expect writer.sees("NOT SAVED") and writer.sees("Te▏")
   })
 }
 
