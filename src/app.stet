@@ -32,10 +32,29 @@ pub fn App.tell(edit self, news: Str) {
   @notice.add(news)
 }
 
-pub fn App.step(edit self) { @scanner.step() }
+pub fn App.step(edit self) {
+  // Time moves only the highlight.
+  claim identical(@scanner.rows, old @scanner.rows) and identical(@note, old @note)
+
+  @scanner.step()
+}
 
 // Returns what the caller has to do, if the press chose something that the app can't do itself.
 pub fn App.press(edit self, switch: Switch) -> Request? {
+  spec is_choice = switch is :choose and old @scanner.highlight is :cell(_, _)
+
+  // Until a choice is made, the note stays as it is, and so does the board unless its page is left.
+  claim is_choice or (result is none and identical(@note, old @note))
+  claim is_choice or @page != old @page or identical(@scanner.rows, old @scanner.rows)
+
+  // After a choice, the board comes from the note as it stands and the other notes, which no press
+  // changes. So once undo has restored the note, nothing of the undone choice is left to predict
+  // by.
+  claim identical(@other_notes, old @other_notes)
+  claim if is_choice {
+    @scanner.rows == board.rows(@page, @note, @other_notes.value)
+  }
+
   if switch is :back {
     @back_out()
     return none
@@ -43,7 +62,8 @@ pub fn App.press(edit self, switch: Switch) -> Request? {
 
   action = try @scanner.choose()
   @perform(action)
-  if not action.repeats() { @start_scan() }
+  rows = board.rows(@page, @note, @other_notes.value)
+  if not action.repeats() or rows != @scanner.rows { @scanner = Scanner.new(rows) }
   if action is :request(request) { request } else { none }
 }
 

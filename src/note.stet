@@ -75,6 +75,8 @@ pub fn Note.in_case(self, word: Str) -> Text {
 
 // Returns false, and leaves nothing to undo, if the edit would change nothing.
 pub fn Note.apply(edit self, wanted: Edit) -> Bool {
+  claim result or identical(self, old self)
+
   change = @change_for(wanted) else return false
   undoing = @make(change)
   @undoings.push(undoing)
@@ -86,6 +88,14 @@ pub fn Note.undo(edit self) -> Bool {
   undoing = @undoings.pop() else return false
   _ = @make(undoing)
   true
+}
+
+// Undo restores all of a note, including what could be undone before, so a run of undos retraces
+// any run of edits. Nothing calls this. It's here for its claim.
+pub fn Note.apply_and_undo(edit self, wanted: Edit) {
+  claim identical(self, old self)
+
+  if @apply(wanted) { _ = @undo() }
 }
 
 // Returns the change that undoes this one.

@@ -51,6 +51,22 @@ pub fn predict(other_notes: Counts, text: [Char], cursor: Size) -> List<Text> {
 
 // Ties go to the word that's used more anywhere, and then by the alphabet.
 fn rank(others: Counts, current: Counts, previous: Str, typed: Str) -> List<Text> {
+  claim result.size <= max_offers
+  claim every word in result { is_match(others, current, typed, word) }
+  claim every at in 1..result.size {
+    pair_count(others, current, previous, result[at - 1])
+      >= pair_count(others, current, previous, result[at])
+  }
+
+  // A word is left out only if the row is full of words that were used at least as often.
+  claim every word: Text {
+    if is_match(others, current, typed, word) and not result.has(word) {
+      result.size == max_offers and every offer in result {
+        pair_count(others, current, previous, offer) >= pair_count(others, current, previous, word)
+      }
+    }
+  }
+
   var known = others.usages.keys().filter(word => word.starts_with(typed))
   known += current.usages.keys()
     .filter(word => word.starts_with(typed) and not others.usages.has(word))
@@ -61,8 +77,46 @@ fn rank(others: Counts, current: Counts, previous: Str, typed: Str) -> List<Text
     word,
   })
 
+  prove every word: Text {
+    if is_match(others, current, typed, word) { known.has(word) }
+  }
+
+  prove every word in known {
+    any each in candidates { each.word == word }
+  }
+
   candidates.sort_by(each => (-each.uses_after, -each.uses, each.word[..]))
-  candidates.first_items(max_offers).map(each => each.word)
+  prove every word in known {
+    any each in candidates { each.word == word }
+  }
+
+  prove every each in candidates {
+    each.uses_after == pair_count(others, current, previous, each.word)
+  }
+
+  prove every i in 0..candidates.size {
+    every j in i..candidates.size { candidates[i].uses_after >= candidates[j].uses_after }
+  }
+
+  best = candidates.first_items(max_offers).map(each => each.word)
+  prove every i in 0..best.size { best[i] == candidates[i].word }
+  prove every i in 0..candidates.size {
+    best.has(candidates[i].word)
+      or (best.size == max_offers and every offer in best {
+        pair_count(others, current, previous, offer) >= candidates[i].uses_after
+      })
+  }
+
+  best
+}
+
+spec fn is_match(others: Counts, current: Counts, typed: Str, word: Str) -> Bool {
+  (others.usages.has(word) or current.usages.has(word)) and word.starts_with(typed)
+}
+
+spec fn pair_count(others: Counts, current: Counts, previous: Str, word: Str) -> Int {
+  (others.usages.get(word)?.after.get(previous) else 0)
+    + (current.usages.get(word)?.after.get(previous) else 0)
 }
 
 data Candidate { word: Text, uses_after: Int, uses: Int }
