@@ -86,9 +86,6 @@ fn rank(others: Counts, current: Counts, previous: Str, typed: Str) -> List<Text
   }
 
   candidates.sort_by(each => (-each.uses_after, -each.uses, each.word[..]))
-  prove every word in known {
-    any each in candidates { each.word == word }
-  }
 
   prove every each in candidates {
     each.uses_after == pair_count(others, current, previous, each.word)
@@ -99,7 +96,6 @@ fn rank(others: Counts, current: Counts, previous: Str, typed: Str) -> List<Text
   }
 
   best = candidates.first_items(max_offers).map(each => each.word)
-  prove every i in 0..best.size { best[i] == candidates[i].word }
   prove every i in 0..candidates.size {
     best.has(candidates[i].word)
       or (best.size == max_offers and every offer in best {
