@@ -54,3 +54,9 @@ test "a word that's too long for its cell is named in full before it's chosen" {
   _ = state.press(:choose)
   expect frame_of(state).text().contains("[space] hydrochlorothiazide")
 }
+
+test "the cursor is drawn wherever it is, even inside an accented letter" (text: Text, steps: u8) {
+  var note = Note.new(text + each("", "e\u{301}", "👩\u{200d}⚕\u{fe0f}", "a    \n\n"))
+  for _ in 0..steps % 8 { _ = note.apply(:move(:char_back)) }
+  expect frame_of(App.new(note, Counts.new())).text().contains("▏")
+}
