@@ -21,7 +21,7 @@
 - Word pairs don't cross the end of a sentence. At the start of one, words are ranked by how often they've started a sentence.
 - Ties in the ranking go to the word that's used more anywhere, and then by the alphabet. Case makes no difference to a count, and a word is offered as it's most often spelled.
 - A predicted word comes with a space. Closing punctuation, an apostrophe or a new line takes the place of that space.
-- A prediction saves two presses for each character that it adds, less the two that chose it. Presses for Capital or Numbers aren't counted. Erasing those characters takes the saving back.
+- A prediction saves two presses for each character that it adds, less the two that chose it. Presses for Capital or Numbers aren't counted. Erasing any of those characters takes its saving back. Presses for corrections aren't counted, and nor is a prediction that has no character left in the note.
 - Once a note is opened again, its earlier count stands, even if those words are erased.
 - If someone else changed a note's file while it was open, saving keeps their version as DATE.1.bak, DATE.2.bak and so on.
 - If a save fails, the program says so and doesn't quit.

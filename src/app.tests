@@ -2,10 +2,12 @@ import ./note { Edit, Motion }
 
 const earlier = "Please open the window. Please warm the water, then open the curtains."
 
-fn new_app(text: Str = "") -> App {
+fn new_app(text: Str = "") -> App { app_for(Note.new(text)) }
+
+fn app_for(opened: Note) -> App {
   var counts = Counts.new()
   counts.learn(earlier.char_list())
-  App.new(Note.new(text), counts)
+  App.new(opened, counts)
 }
 
 // Makes a choice as the writer would, by waiting and pressing.
@@ -83,30 +85,99 @@ table Word | text: Str {
   a        | "a"
 }
 
+table Ending | text: Str {
+  space      | " "
+  comma      | ", "
+  stop       | ". "
+  line       | "\n"
+  possessive | "'s "
+}
+
 // `patience` is how many letters of the word the writer spells before he looks at the predictions.
-data Wish { word: Word, patience: u8, has_comma: Bool }
+data Wish { word: Word, patience: u8, flips_case: Bool, ending: Ending }
 
-test "the presses saved are those for spelling the note, less those made" (wishes: List<Wish>) {
-  var state = new_app("so "), presses = 0, wanted = ""
-  for wish in wishes.first_items(8) {
-    predicted = Action.change(:complete(wish.word.text))
-    var is_predicted = false
-    for at, char in wish.word.text.char_list() {
-      is_predicted = at >= wish.patience % 4 and state.choices().has(predicted)
-      _ = state.pick(if is_predicted { predicted } else { :change(:write(char)) })
-      presses += 2
-      if is_predicted { break }
-    }
-
-    ending = if wish.has_comma { ", " } else { " " }
-    if wish.has_comma or not is_predicted {
-      for char in ending.chars { _ = state.pick(:change(:write(char))) }
-      presses += 2 * ending.size
-    }
-
-    wanted += "{wish.word.text}{ending}"
+// Writes with the switches, and returns how many presses that took.
+fn App.write(edit self, wish: Wish, uses_prediction: Bool) -> Int {
+  var choices = 0, is_predicted = false
+  if wish.flips_case {
+    _ = @pick(:change(:flip_case))
+    choices += 1
   }
 
-  expect state.note.text() == "so {wanted}"
-  expect state.note.presses_saved() == 2 * wanted.size - presses
+  word = wish.word.text
+  shown = if @note.is_capital_next() { "{word[..1].upper_ascii()}{word[1..]}" } else { Text(word) }
+  predicted = Action.change(:complete(shown))
+  for at in 0..=word.size {
+    is_predicted = uses_prediction and at >= wish.patience % 4 and @choices().has(predicted)
+    if not is_predicted and at == word.size { break }
+    _ = @pick(if is_predicted { predicted } else { :change(:write(Char(word[at]))) })
+
+    // A prediction that leaves nothing in the note is a slip, and isn't counted against the rest.
+    is_slip = is_predicted and at == word.size and wish.ending != :space
+    if not is_slip { choices += 1 }
+    if is_predicted { break }
+  }
+
+  if is_predicted and wish.ending == :space { return 2 * choices }
+  for char in wish.ending.text.chars { _ = @pick(:change(:write(char))) }
+  2 * (choices + wish.ending.text.size)
+}
+
+test "the presses saved are those for spelling the note, less those made" (wishes: List<Wish>) {
+  rest = each("", "later", "\nLater")
+  var start = Note.new("so {rest}")
+  for _ in 0..rest.size { _ = start.apply(:move(:char_back)) }
+
+  var speller = app_for(start), chooser = app_for(start), saved = 0, wanted = ""
+  for wish in wishes.first_items(8) {
+    saved += speller.write(wish, uses_prediction: false)
+      - chooser.write(wish, uses_prediction: true)
+    wanted += "{wish.word.text}{wish.ending.text}"
+  }
+
+  expect speller.note.text().lower_ascii() == "so {wanted}{rest.lower_ascii()}"
+  expect chooser.note.text() == speller.note.text()
+  expect chooser.note.presses_saved() == saved and speller.note.presses_saved() == 0
+}
+
+type Stroke = word(u8) | letter | space | comma | erase | erase_word | flip_case | move(Motion)
+
+// Returns none for a word if there's none on offer.
+fn App.action_for(edit self, stroke: Stroke) -> Action? {
+  while @page != :letters { _ = @press(:back) }
+  if stroke is :move(_) { _ = @pick(:turn_to(:moves)) }
+  offers = @choices().filter(action => action is :change(:complete(_)))
+  match stroke {
+    :word(_) if offers.is_empty() => none
+    :word(number) => offers[number % offers.size]
+    :letter => :change(:write('t'))
+    :space => :change(:write(' '))
+    :comma => :change(:write(','))
+    :erase => :change(:erase)
+    :erase_word => :change(:erase_word)
+    :flip_case => :change(:flip_case)
+    :move(motion) => :change(:move(motion))
+  }
+}
+
+test "after any erasing, the count is for the writing that's left" (strokes: List<Stroke>) {
+  var state = new_app("Please open the window, then rest.")
+
+  // For each character, the number of the choice that added it. This sees only the cursor and the
+  // size of the note.
+  var authors = List<Int?>.filled(state.note.cursor, none)
+  for number, stroke in strokes.first_items(40) {
+    action = state.action_for(stroke) else continue
+    was_at = state.note.cursor
+    _ = state.pick(action)
+    is_at = state.note.cursor
+    if stroke is :move(_) { continue }
+    if is_at < was_at { authors.remove_range(is_at, was_at) }
+    for at in was_at..is_at { authors.insert(at, number) }
+    if stroke is :comma { authors[is_at - 1] = number }
+
+    written = authors.filter_map(author => author)
+    expect authors.size == state.note.chars().size
+    expect state.note.presses_saved() == 2 * written.size - 2 * Set.of(written).size
+  }
 }

@@ -17,9 +17,9 @@ pub type Edit =
 
 pub type Motion = char_back | char_on | word_back | word_on | line_back | line_on | top | end
 
-// A character is free if prediction wrote it, and it took no choice of its own. The presses saved
-// are counted from these, so erasing a prediction takes back what it saved.
-pub data Mark { char: Char, is_free: Bool = false }
+// `prediction` tells apart the predictions that added characters, and is none for one that was
+// spelled. The presses saved are counted from these, so erasing takes back what was saved.
+pub data Mark { char: Char, prediction: u32? = none }
 
 // Replaces `start..end` with `marks`, and then sets the other two fields. Every edit is one of
 // these, and so is its undoing.
@@ -48,8 +48,10 @@ pub fn Note.after_cursor(self) -> List<Char> { @marks[@cursor..].map(mark => mar
 
 pub fn Note.text(self) -> Text { words.text_of(@chars()) }
 
+// Spelling takes a choice for each character, and a prediction takes one for all of its own.
 pub fn Note.presses_saved(self) -> Int {
-  @presses_saved_before + presses_per_choice * @marks.count(mark => mark.is_free)
+  predicted = @marks.filter_map(mark => mark.prediction)
+  @presses_saved_before + presses_per_choice * (predicted.size - Set.of(predicted).size)
 }
 
 // Returns whether the next letter would be a capital.
@@ -134,14 +136,15 @@ fn Note.change_for(self, wanted: Edit) -> Change? {
 
 // Punctuation takes the place of the space that came with a predicted word.
 fn Note.writing(self, char: Char) -> Change {
-  follows_free_space = @cursor > 0 and @marks[@cursor - 1] == Mark { char: ' ', is_free: true }
-  takes_its_place = follows_free_space and (words.is_closing(char) or char is '\n' | '\'')
+  follows_predicted_space =
+    @marks[..@cursor].last() is some(Mark { char: ' ', prediction: some(_) })
+  takes_its_place = follows_predicted_space and (words.is_closing(char) or char is '\n' | '\'')
   written = if @is_capital_next() { unicode.upper_char(char) } else { char }
   @replacing(if takes_its_place { @cursor - 1 } else { @cursor }, [Mark { char: written }])
 }
 
-// The word comes with whichever spaces it needs. Choosing it costs as much as one character does,
-// so the first character that it adds isn't free.
+// The word comes with whichever spaces it needs. The number of edits so far names the prediction,
+// since any other edit that had that number has been undone.
 fn Note.completing(self, word: Str) -> Change? {
   before = @before_cursor()
   start = words.unfinished_start(before)
@@ -157,7 +160,7 @@ fn Note.completing(self, word: Str) -> Change? {
 
   marks = List.filled_by(chars.size, at => Mark {
     char: chars[at],
-    is_free: if at < typed.size { typed[at].is_free } else { at > typed.size },
+    prediction: if at < typed.size { typed[at].prediction } else { u32(@undoings.size) },
   })
 
   if marks == typed { none } else { @replacing(start, marks) }

@@ -60,6 +60,11 @@ test "punctuation replaces a predicted space, but not one that was chosen" {
   expect after("Tea", [:write(' '), :write(':')]) == "Tea :|"
 }
 
+test "punctuation replaces a predicted space even if the whole word had been spelled" {
+  closing = each('.', '\n', '\'')
+  expect after("Tea", [:complete("Tea"), :write(closing)]) == "Tea{closing}|"
+}
+
 test "a predicted word has a capital if one is typed or due" {
   expect Note.new(each("", "Tea.", "Tea. ", "Cold W")).in_case("water") == "Water"
   expect Note.new(each("Cold ", "Cold w", "Tea. w")).in_case("water") == "water"
@@ -76,6 +81,14 @@ test "a prediction saves the presses that spelling would have taken, less its ow
   expect note.presses_saved() == 4
   _ = note.apply(:erase_word)
   expect note.presses_saved() == 0
+}
+
+test "erasing a prediction's first letter takes back what that letter saved" {
+  var note = Note.new("")
+  for wanted in [Edit.complete("Water"), :move(:top), :move(:char_on)] { _ = note.apply(wanted) }
+  expect note.presses_saved() == 10
+  _ = note.apply(:erase)
+  expect note.text() == "ater " and note.presses_saved() == 8
 }
 
 test "an edit that changes nothing leaves nothing to undo" {
