@@ -72,7 +72,7 @@ fn Desk.open(edit self, day: Date) {
   if not unreadable.is_empty() { @app.tell("Can't read {listed(unreadable)} for prediction.") }
 }
 
-// A long list would push the note off the screen.
+// A long list would crowd out the note.
 fn listed(names: [Text]) -> Text {
   if names.size <= 2 { return names.join(" and ") }
   "{names[0]} and {names.size - 1} more"
@@ -130,7 +130,10 @@ fn Desk.turn_to(edit self, wanted: Date?) {
 
 fn Desk.today(self) -> Date { @local.to_local(Clock.now()).date }
 
-pub fn Desk.title(self) -> Text {
+// A narrow screen gets a shorter date, so that it still says whether the note is saved.
+pub data Title { full: Text, short: Text }
+
+pub fn Desk.title(self) -> Title {
   status = if not @is_saved() {
     "not saved"
   } else if @app.note.marks.is_empty() {
@@ -146,7 +149,10 @@ pub fn Desk.title(self) -> Text {
     else => ""
   }
 
-  "{zone.format("%A %-d %B %Y", @day.start_of_day())}{relative} · {status}"
+  Title {
+    full: "{zone.format("%A %-d %B %Y", @day.start_of_day())}{relative} · {status}",
+    short: "{zone.format("%a %-d %b %Y", @day.start_of_day())}{relative} · {status}",
+  }
 }
 
 fn Desk.contents(self) -> Contents {

@@ -360,6 +360,22 @@ test "a damaged pace doesn't stop the writing" with scenarios {
   })
 }
 
+test "the smallest screen shows a whole notice, the note and whether it's saved" with scenarios {
+  with_machine(files: [("notes/pace", "junk")], () => {
+    // The clock starts on 1 March, and this is a Wednesday in September, which has the longest
+    // name.
+    _ = tasks.sleep(24h * 205)
+    write_file(note_path(), "Tea")
+    var writer = Writer.start()
+    writer.pane.resize(50, 14)
+    writer.process.resize(50, 14)
+    writer.wait(100ms)
+    expect writer.sees("Can't read the pace") and writer.sees("Tea▏") and writer.sees("Quit…")
+    writer.pick(["m"])
+    expect writer.sees("Wed 22 Sep 2027 (today) · not saved") and writer.sees("1.2 s a step")
+  })
+}
+
 test "turning to tomorrow saves today's note, and predicts from it" with scenarios {
   with_machine(() => {
     var writer = Writer.start()

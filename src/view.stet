@@ -1,9 +1,11 @@
 // Draws the screen. Nothing here changes the app.
+import bytes { Bytes, encode_to, try_decode }
 import unicode
 import extra/term_ui as ui
 import extra/tui { Frame, Run, Style }
 import ./app { App }
 import ./controls { Keys }
+import ./desk { Title }
 import ./note { Note }
 import ./scanner { Highlight }
 import ./words
@@ -11,26 +13,69 @@ import ./words
 const board_rows = 8
 const board_columns = 7
 
+// One line of the note in its border, the board, and the line that says what the switches do.
+const essential_rows = 3 + board_rows + 1
+const roomy_notice_rows = 3
+const title_margins = 4
+const time_to_read = 5s
+
 // Reverse video shows the highlight even where there's no color.
 const highlighted = Style { color: :yellow, reverse: true, bold: true }
 const chosen_row = Style { color: :yellow, bold: true }
+const notice_style = Style { color: :cyan, bold: true }
 const muted = Style { dim: true }
 const cursor = Run { text: "▏", style: Style { color: :yellow, bold: true } }
 
-pub fn show(state: App, title: Str, keys: Keys) {
-  ui.panel(title, height: :fill, padding: (1, 0), () => {
-    ui.canvas((edit frame) => draw_note(edit frame, state.note))
-  })
+pub fn show(state: App, title: Title, keys: Keys) {
+  ui.with_size((columns, rows) => {
+    has_room = unicode.display_width(title.full) + title_margins <= columns
+    ui.panel(
+      if has_room { title.full } else { title.short },
+      height: :fill,
+      padding: (1, 0),
+      () => { ui.canvas((edit frame) => draw_note(edit frame, state.note)) },
+    )
 
-  ui.row(gap: 2, padding: (1, 0), () => {
-    ui.text(state.notice, style: Style { color: :cyan, bold: true }, width: :fill)
+    // What's below the board depends only on the screen's size, so no notice moves a choice.
+    has_separator = rows >= essential_rows + roomy_notice_rows + 1
+    show_news(state, columns, rows - essential_rows - if has_separator { 1 } else { 0 })
+    ui.canvas(height: :fixed(board_rows), (edit frame) => draw_board(edit frame, state))
+    if has_separator { ui.separator() }
+    ui.label(switch_help(state, keys, columns))
+  })
+}
+
+// The pace and the count give way to a notice that needs their row.
+fn show_news(state: App, columns: Size, spare_rows: Int) {
+  lines = if state.notice.is_empty() {
+    List<List<Run>>()
+  } else {
+    tui.wrap([Run { text: state.notice, style: notice_style }], max(columns - 2, 1))
+  }
+
+  room = max(spare_rows, 1)
+  if not lines.is_empty() { show_notice(state.notice, lines, min(lines.size, room)) }
+  if lines.size >= room { return }
+  ui.row(height: :fixed(1), gap: 2, padding: (1, 0), () => {
+    ui.spacer()
     ui.label("{F64(state.pace) / 1000.0} s a step", style: muted)
     ui.label("{state.note.presses_saved().with_noun("press", "presses")} saved", style: muted)
   })
+}
 
-  ui.canvas(height: :fixed(board_rows), (edit frame) => draw_board(edit frame, state))
-  ui.separator()
-  ui.label(switch_help(state, keys))
+type Turns { count: Size = 0 }
+Turns is Bytes
+
+// The switches can't scroll, so a notice that's too long is shown a part at a time.
+fn show_notice(notice: Str, lines: [List<Run>], height: Size) {
+  parts = lines.size.ceil_div(height)
+  ui.with_state("notice", notice, Turns {}, try_decode<Turns>, encode_to<Turns>, (edit turns) => {
+    if parts > 1 and ui.every("turn", time_to_read) { turns.count += 1 }
+    part = lines[turns.count % parts * height..].first_items(height)
+    ui.canvas(height: :fixed(height), (edit frame) => {
+      for at, line in part { frame.put_row(1, at, line) }
+    })
+  })
 }
 
 // Shows the part of the note that's around the cursor.
@@ -52,24 +97,29 @@ fn draw_board(edit frame: Frame, state: App) {
     var left = 0
     for column, width in cell_widths(labels, frame.columns) {
       style = cell_style(state.scanner.highlight, row, column)
-      frame.put(
-        left,
-        top + row,
-        unicode.center(unicode.truncate(labels[column], width), width),
-        style,
-      )
+
+      // The last column is left blank, so that two labels never run together.
+      label = unicode.truncate(labels[column], width - 1)
+      frame.put(left, top + row, unicode.center(label, width), style)
       left += width
     }
   }
 }
 
-// Cells line up in columns if there's room. If not, they lose their padding before their text.
+// Cells line up in columns if there's room. If not, they lose their padding, and then the longest
+// lose the end of their text.
 fn cell_widths(labels: [Text], columns: Size) -> List<Int> {
   snug = labels.map(label => unicode.display_width(label) + 1)
-  aligned = snug.map(width => max(width + 1, columns / board_columns))
-  if aligned.sum() <= columns { return aligned }
-  if snug.sum() <= columns { return snug }
-  labels.map(_ => columns / labels.size)
+  for least in reverse 0..=columns / board_columns {
+    padded = snug.map(width => max(width + 1, least))
+
+    // The last cell's padding may pass the edge.
+    if padded.sum() - 1 <= columns { return padded }
+  }
+
+  var limit: Int = columns
+  while snug.sum(width => min(width, limit)) > columns { limit -= 1 }
+  snug.map(width => min(width, limit))
 }
 
 fn cell_style(highlight: Highlight, row: Size, column: Size) -> Style {
@@ -82,7 +132,7 @@ fn cell_style(highlight: Highlight, row: Size, column: Size) -> Style {
 }
 
 // Says what each switch would do now. A choice is named in full, since its cell may be too narrow.
-fn switch_help(state: App, keys: Keys) -> Text {
+fn switch_help(state: App, keys: Keys, columns: Size) -> Text {
   (back, choose) = match state.scanner.highlight {
     :resting => ("carry on slower", Text("carry on"))
     :row(_) =>
@@ -91,5 +141,7 @@ fn switch_help(state: App, keys: Keys) -> Text {
       ("leave the row", state.scanner.rows[row][column].label(state.note.is_capital_next()))
   }
 
-  " [{keys.back}] {back.pad_end(16)} [{keys.choose}] {choose}"
+  choice = " [{keys.choose}] {choose}"
+  both = [" [{keys.back}] {back.pad_end(16)}{choice}", " [{keys.back}] {back}{choice}"]
+  both.first_where(line => unicode.display_width(line) <= columns) else choice
 }

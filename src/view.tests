@@ -1,6 +1,12 @@
 import ./predictor { Counts }
+import ./switches { Switch }
 
 const keys = Keys { choose: tui.Keystroke { key: :char(' ') }, back: tui.Keystroke { key: :enter } }
+
+const title = Title { full: "Note", short: "Note" }
+
+// README.md promises that this size is enough.
+const smallest = (50, 14)
 
 fn app_with(text: Str, earlier: Str = "") -> App {
   var counts = Counts.new()
@@ -10,7 +16,7 @@ fn app_with(text: Str, earlier: Str = "") -> App {
 
 fn frame_of(state: App, size: (Int, Int) = (80, 24)) -> Frame {
   var session = ui.Session.new(size)
-  session.render((edit provider) => with ui.View = edit provider { show(state, "Note", keys) })
+  session.render((edit provider) => with ui.View = edit provider { show(state, title, keys) })
 }
 
 fn highlighted_words(state: App) -> Text {
@@ -59,4 +65,105 @@ test "the cursor is drawn wherever it is, even inside an accented letter" (text:
   var note = Note.new(text + each("", "e\u{301}", "👩\u{200d}⚕\u{fe0f}", "a    \n\n"))
   for _ in 0..steps % 8 { _ = note.apply(:move(:char_back)) }
   expect frame_of(App.new(note, Counts.new())).text().contains("▏")
+}
+
+const long_words = "medication medications physiotherapy hydrochlorothiazide hydroxychloroquine"
+
+type Event = step | press(Switch) | tell(u8)
+
+// Returns whether `shown` is the label, or at least its first seven characters and an ellipsis.
+fn stands_for(shown: Str, label: Str) -> Bool {
+  if shown == label { return true }
+  start = shown.strip_suffix("…") else return false
+  start.size >= 7 and label.starts_with(start)
+}
+
+test "from the smallest size up, the cursor and each choice can be seen" (events: List<Event>) {
+  size = each(smallest, (51, 15), (50, 16), (64, 17), (80, 24))
+  var state = app_with("Tea\n".repeat(30), earlier: long_words)
+  for event in events.first_items(30) {
+    match event {
+      :step => state.step()
+      :press(switch) => _ = state.press(switch)
+      :tell(count) => state.tell("News. ".repeat(count % 40))
+    }
+
+    expect_usable(state, size)
+  }
+}
+
+fn expect_usable(state: App, size: (Int, Int)) {
+  frame = frame_of(state, size)
+  screen = frame.text()
+  lines = screen.lines()
+  expect screen.contains("▏") and lines.size == size.1
+
+  // Whatever the notice, the board ends on the same line.
+  top = size.1 - state.scanner.rows.size - if size.1 < 16 { 1 } else { 2 }
+  labels =
+    state.scanner.rows.map(row => row.map(action => action.label(state.note.is_capital_next())))
+  for at, row in labels {
+    joined = row.join(" ")
+    (shown, wanted) = (lines[top + at].words().list(), joined.words().list())
+    expect shown.size == wanted.size
+    for column, word in wanted { expect stands_for(shown[column], word) }
+  }
+
+  marked = ui.highlighted_text(frame)
+  match state.scanner.highlight {
+    :resting => expect marked.is_blank()
+    :row(row) => expect marked.trim() == lines[top + row].trim()
+    :cell(row, column) => {
+      expect stands_for(marked.trim(), labels[row][column])
+      expect lines[size.1 - 1].ends_with("[space] {labels[row][column]}")
+    }
+  }
+}
+
+// Highlights each choice in turn, on this page and on those that it leads to.
+fn expect_all_usable(start: App) {
+  for row, actions in start.scanner.rows {
+    var state = copy start
+    for _ in 0..row { state.step() }
+    expect_usable(state, smallest)
+    _ = state.press(:choose)
+    for action in actions {
+      expect_usable(state, smallest)
+      if action is :turn_to(page) and page != :letters {
+        var turned = copy state
+        _ = turned.press(:choose)
+        expect_all_usable(turned)
+      }
+
+      state.step()
+    }
+  }
+}
+
+test "every choice on every page can be seen at the smallest size" {
+  expect_all_usable(app_with(each("", "Give "), earlier: long_words))
+}
+
+test "only the longest offers are cut short, and they stay apart" {
+  state = app_with("", earlier: "medication medications physiotherapy tea hydrochlorothiazide")
+  expect frame_of(state, smallest)
+    .text()
+    .contains("Medication Hydrochlo… Medicatio… Physiothe… Tea")
+  expect frame_of(state, smallest).text().contains("Erase  Erase word  Small")
+}
+
+test "a notice that doesn't fit is shown a part at a time, again and again" {
+  var state = app_with("Tea"), session = ui.Session.new(smallest)
+  state.tell("One\nTwo\nThree")
+  for part in [" One\n Two\n", " Three\n\n", " One\n Two\n"] {
+    frame =
+      session.render((edit provider) => with ui.View = edit provider { show(state, title, keys) })
+    expect frame.text().contains("╯\n{part}") and frame.text().contains("Tea▏")
+    session.advance(5s)
+  }
+}
+
+test "the cursor stays in sight at the edge of the smallest screen" {
+  text = "a".repeat(each(43..49)) + each("", " ", "     ", "\t", "界")
+  expect frame_of(app_with(text), smallest).text().contains("▏")
 }
