@@ -1,5 +1,5 @@
 // Draws the screen. Nothing here changes the app.
-import bytes { Bytes, encode_to, try_decode }
+import bytes { encode_to, try_decode }
 import unicode
 import extra/term_ui as ui
 import extra/tui { Frame, Run, Style }
@@ -63,15 +63,12 @@ fn show_news(state: App, columns: Size, spare_rows: Int) {
   })
 }
 
-type Turns { count: Size = 0 }
-Turns is Bytes
-
 // The switches can't scroll, so a notice that's too long is shown a part at a time.
 fn show_notice(notice: Str, lines: [List<Run>], height: Size) {
   parts = lines.size.ceil_div(height)
-  ui.with_state("notice", notice, Turns {}, try_decode<Turns>, encode_to<Turns>, (edit turns) => {
-    if parts > 1 and ui.every("turn", time_to_read) { turns.count += 1 }
-    part = lines[turns.count % parts * height..].first_items(height)
+  ui.with_state("notice", notice, 0, try_decode<Int>, encode_to<Int>, (edit turns) => {
+    if parts > 1 and ui.every("turn", time_to_read) { turns += 1 }
+    part = lines[turns % parts * height..].first_items(height)
     ui.canvas(height: :fixed(height), (edit frame) => {
       for at, line in part { frame.put_row(1, at, line) }
     })
