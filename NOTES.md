@@ -33,3 +33,4 @@
 - The pace goes from 0.2 to 10 seconds a step, and is kept in the folder's file `pace`, in milliseconds.
 - Turning to another day saves the open note first, and stays on it if that fails. A note stays open past midnight.
 - On a small screen, a line of the note and the whole board always show. A notice takes the row of the pace and the count if it needs it, and one that still doesn't fit is shown in parts, five seconds each. The date is shortened, and the longest offers are cut and are named in the bottom line.
+- If the program stalls, the first press made meanwhile gets what was on the screen, and any others are ignored. If it stalled just as the screen changed, the first is ignored too, and the highlight gets a whole stop again. Keys count again within about 120 ms.

@@ -1,55 +1,37 @@
 // Turns keys into presses, and the passing of time into steps of the highlight.
 import extra/term_ui as ui
 import extra/tui { Keystroke }
+import ./app { App }
 import ./desk { Desk }
 import ./switches { Filter, Switch }
-
-// The end of each wait has a timer of its own. If the machine stalls, an overdue timer fires before
-// a key that's waiting, and this lets that key in while the highlight is still where it was seen.
-const last_moment = 20ms
+import ./timing { Timing }
 
 pub data Keys { choose: Keystroke, back: Keystroke }
 
-type Wait = after_key | after_step | last_moment
-
-pub type Controls {
-  pub readonly keys: Keys,
-  filter: Filter,
-  wait: Wait = :after_key,
-  // This names the timer, so that each wait starts from nothing.
-  wait_number: Size = 0,
-}
+pub type Controls { pub readonly keys: Keys, filter: Filter, timing: Timing }
 
 pub fn Controls.new(keys: Keys, hold: Duration) -> Controls {
-  Controls { keys, filter: Filter.new(hold) }
+  Controls { keys, filter: Filter.new(hold), timing: Timing.new(hold) }
 }
 
 pub fn Controls.handle_events(edit self, edit desk: Desk) {
   if ui.is_pressed(@keys.choose.key, mods: @keys.choose.mods) { @press(edit desk, :choose) }
   if ui.is_pressed(@keys.back.key, mods: @keys.back.mods) { @press(edit desk, :back) }
-  if desk.app.scanner.highlight is not :resting { @keep_time(edit desk) }
+  @keep_time(edit desk.app)
 }
 
-// The highlight waits for a held switch to be let go.
 fn Controls.press(edit self, edit desk: Desk, switch: Switch) {
-  if @filter.is_new_press(switch, ui.elapsed()) { desk.press(switch) }
-  @start_wait(:after_key)
+  now = ui.elapsed()
+  is_new = @filter.is_new_press(switch, now)
+  is_trusted = @timing.on_key(now)
+  if is_new and is_trusted { desk.press(switch) }
   if desk.has_quit { ui.quit() }
 }
 
-fn Controls.keep_time(edit self, edit desk: Desk) {
-  pace = Duration.from_ms(desk.app.pace)
-  length = match @wait {
-    // A switch doesn't count during the hold, so the first choice gets that much longer.
-    :after_key => @filter.hold + pace - last_moment
-    :after_step => pace - last_moment
-    :last_moment => last_moment
-  }
-
-  if not ui.after("wait {@wait_number}", length) { return }
-  if @wait is not :last_moment { return @start_wait(:last_moment) }
-  desk.app.step()
-  @start_wait(:after_step)
+fn Controls.keep_time(edit self, edit state: App) {
+  // No timer runs once a rest is on the screen, so the key that ends it is treated as after a
+  // stall.
+  if state.scanner.highlight is :resting and @timing.is_showing() { return }
+  if not ui.after("wait {@timing.number}", @timing.length) { return }
+  if @timing.on_timer(ui.elapsed(), state.pace) { state.step() }
 }
-
-fn Controls.start_wait(edit self, wait: Wait) { (@wait, @wait_number) = (wait, @wait_number + 1) }

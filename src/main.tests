@@ -228,7 +228,7 @@ test "a switch that's held writes nothing more, and the highlight waits for it" 
 
 test "presses made while the machine stalls can't choose what wasn't shown" with scenarios {
   with_machine(() => {
-    var writer = Writer.start()
+    var writer = Writer.start(each("notes", "notes --hold 0s"))
     main_host().pause(5s)
     writer.wait(3s)
     writer.press(" ")
@@ -236,6 +236,20 @@ test "presses made while the machine stalls can't choose what wasn't shown" with
     writer.press(" ")
     writer.wait(1s)
     expect writer.highlight() == ["Space"] and writer.sees("· empty")
+  })
+}
+
+test "a press in a stall gets the row that was shown, however late in a step" with scenarios {
+  with_machine(() => {
+    // The first step is due after 1.9 s, and the writer has already waited for 0.1 s.
+    var writer = Writer.start()
+    writer.wait(1800ms - each(500ms, 21ms, 19ms, 10ms, 1ms, -2ms, -30ms))
+    main_host().pause(each(5ms, 15ms, 100ms, 485ms, 505ms, 5s))
+    writer.wait(1ms)
+    shown = writer.highlight()
+    writer.process.type_text(" ")
+    while writer.highlight() == shown { writer.wait(20ms) }
+    expect writer.highlight() == shown[..1]
   })
 }
 

@@ -50,7 +50,11 @@ def wait_for(expected):
     while expected.encode() not in output:
         assert select.select([keyboard], [], [], 60)[0], f"it never showed {expected}"
         output += os.read(keyboard, 65536)
-    return time.monotonic() - start
+    taken = time.monotonic() - start
+
+    # React no faster than a person. A key that comes with a slow frame is taken to be from before it.
+    time.sleep(0.3)
+    return taken
 
 
 try:
