@@ -15,6 +15,8 @@ pub type App {
   // Stays on the screen until the next choice.
   pub readonly notice: Text = "",
 }
+  // The board is never out of date.
+  claim @scanner.rows == board.rows(@page, @note, @other_notes.value)
 
 pub fn App.new(take note: Note, take other_notes: Counts, starting_pace: Pace = pace.usual) -> App {
   scanner = Scanner.new(board.rows(:letters, note, other_notes))
@@ -23,8 +25,8 @@ pub fn App.new(take note: Note, take other_notes: Counts, starting_pace: Pace = 
 
 // Shows another note, at the same pace and on the same page of the board.
 pub fn App.open(edit self, take note: Note, take other_notes: Counts) {
+  @scanner = Scanner.new(board.rows(@page, note, other_notes))
   (@note, @other_notes) = (note, Frozen.of(other_notes))
-  @start_scan()
 }
 
 pub fn App.tell(edit self, news: Str) {
@@ -35,8 +37,20 @@ pub fn App.tell(edit self, news: Str) {
 pub fn App.step(edit self) {
   // Time moves only the highlight.
   claim identical(@scanner.rows, old @scanner.rows) and identical(@note, old @note)
+  claim @page == old @page and @pace == old @pace and identical(@other_notes, old @other_notes)
+  claim scanner.is_step(
+    @scanner.rows.map(row => row.size),
+    old @scanner.highlight,
+    @scanner.highlight,
+  )
 
   @scanner.step()
+}
+
+// The action that this press would choose, if any.
+pub spec fn App.chosen_by(self, switch: Switch) -> Action? {
+  :cell(row, column) = @scanner.highlight else return none
+  if switch is :choose { @scanner.rows.get(row)?.get(column) } else { none }
 }
 
 // Returns what the caller has to do, if the press chose something that the app can't do itself.
@@ -55,6 +69,29 @@ pub fn App.press(edit self, switch: Switch) -> Request? {
     @scanner.rows == board.rows(@page, @note, @other_notes.value)
   }
 
+  // A choice does what's highlighted, and nothing else.
+  spec chosen = (old self).chosen_by(switch)
+  claim match chosen {
+    some(:change(wanted)) => identical(@note, (old @note).edited(wanted))
+    some(:undo) => every earlier: Note {
+      if note.undoes_to(old @note, earlier) { identical(@note, earlier) }
+    }
+    else => identical(@note, old @note)
+  }
+
+  claim if chosen is some(:request(request)) { result == request } else { result is none }
+  claim if chosen is some(action) {
+    @page == (if action is :turn_to(page) { page } else { old @page })
+      and @pace == match action {
+        :slower => pace.slower(old @pace) else old @pace
+        :faster => pace.faster(old @pace) else old @pace
+        else => old @pace
+      }
+  }
+
+  // Whatever else changes the note can be undone.
+  claim chosen is some(:undo) or identical(@note, old @note) or note.undoes_to(@note, old @note)
+
   if switch is :back {
     @back_out()
     return none
@@ -62,25 +99,23 @@ pub fn App.press(edit self, switch: Switch) -> Request? {
 
   action = try @scanner.choose()
   @perform(action)
-  rows = board.rows(@page, @note, @other_notes.value)
-  if not action.repeats() or rows != @scanner.rows { @scanner = Scanner.new(rows) }
   if action is :request(request) { request } else { none }
 }
 
 // Leaves the row, or else the page. At rest it slows the pace, since a writer who can't keep up
 // couldn't choose Slower.
 fn App.back_out(edit self) {
-  if @scanner.highlight is :resting { @perform(:slower) }
+  if @scanner.highlight is :resting {
+    @notice.clear()
+    @change_pace(pace.slower(@pace))
+  }
+
   if @scanner.highlight is :row(_) and @page != :letters {
     @page = :letters
-    @start_scan()
+    @scanner = Scanner.new(board.rows(@page, @note, @other_notes.value))
   } else {
     @scanner.restart()
   }
-}
-
-fn App.start_scan(edit self) {
-  @scanner = Scanner.new(board.rows(@page, @note, @other_notes.value))
 }
 
 fn App.perform(edit self, action: Action) {
@@ -93,6 +128,9 @@ fn App.perform(edit self, action: Action) {
     :turn_to(page) => @page = page
     :request(_) => {}
   }
+
+  rows = board.rows(@page, @note, @other_notes.value)
+  if not action.repeats() or rows != @scanner.rows { @scanner = Scanner.new(rows) }
 }
 
 fn App.change_pace(edit self, wanted: Pace?) {

@@ -79,6 +79,29 @@ pub fn Note.in_case(self, word: Str) -> Text {
 pub fn Note.apply(edit self, wanted: Edit) -> Bool {
   claim result or identical(self, old self)
 
+  // Undo restores all of a note, including what could be undone before, so a run of undos retraces
+  // any run of edits.
+  claim if result { undoes_to(self, old self) }
+
+  // Moving and Capital leave the text alone, and no other edit touches what's after the cursor.
+  claim if wanted is :move(_) | :flip_case {
+    @marks == old @marks
+  } else {
+    @marks[@cursor..] == (old @marks)[old @cursor..]
+  }
+
+  // A character is always written, and replaces nothing but a predicted space.
+  claim if wanted is :write(char) {
+    result
+      and @cursor > 0
+      and (@marks[@cursor - 1].char == char or @marks[@cursor - 1].char == unicode.upper_char(char))
+      and @cursor - 1 <= old @cursor
+      and @marks[..@cursor - 1] == (old @marks)[..@cursor - 1]
+      and every mark in (old @marks)[@cursor - 1..old @cursor] {
+        mark.char == ' ' and mark.prediction is not none
+      }
+  }
+
   change = @change_for(wanted) else return false
   undoing = @make(change)
   @undoings.push(undoing)
@@ -87,13 +110,35 @@ pub fn Note.apply(edit self, wanted: Edit) -> Bool {
 
 // Returns false if there's nothing to undo.
 pub fn Note.undo(edit self) -> Bool {
+  claim result or identical(self, old self)
+  claim every earlier: Note {
+    if undoes_to(old self, earlier) { result and identical(self, earlier) }
+  }
+
   undoing = @undoings.pop() else return false
   _ = @make(undoing)
   true
 }
 
-// Undo restores all of a note, including what could be undone before, so a run of undos retraces
-// any run of edits. Nothing calls this. It's here for its claim.
+// The latest edit in `later` is recorded as having been made to `earlier`.
+pub spec fn undoes_to(later: Note, earlier: Note) -> Bool {
+  undoing = later.undoings.last() else return false
+  undoing.start <= undoing.end <= later.marks.size
+    and earlier.marks == later.marks[..undoing.start] + undoing.marks + later.marks[undoing.end..]
+    and earlier.cursor == undoing.cursor
+    and earlier.flips_case == undoing.flips_case
+    and earlier.presses_saved_before == later.presses_saved_before
+    and earlier.undoings == later.undoings[..later.undoings.size - 1]
+}
+
+// What `apply` makes of this note, in a form that claims can call.
+pub fn Note.edited(self, wanted: Edit) -> Note {
+  var next = copy self
+  _ = next.apply(wanted)
+  next
+}
+
+// Nothing calls this. It's here for its claim, which puts the two above together.
 pub fn Note.apply_and_undo(edit self, wanted: Edit) {
   claim identical(self, old self)
 

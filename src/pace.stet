@@ -12,9 +12,17 @@ const steps: List<Pace> = [
 ]
 
 // These return none at the end of the range.
-pub fn slower(pace: Pace) -> Pace? { steps.first_where(step => step > pace) }
+pub fn slower(pace: Pace) -> Pace? {
+  claim if result is some(next) { next > pace } else { pace == 10_000 }
 
-pub fn faster(pace: Pace) -> Pace? { steps.last_where(step => step < pace) }
+  steps.first_where(step => step > pace)
+}
+
+pub fn faster(pace: Pace) -> Pace? {
+  claim if result is some(next) { next < pace } else { pace == 200 }
+
+  steps.last_where(step => step < pace)
+}
 
 pub fn parse(text: Str) -> Pace? { Pace.of(try text.trim().to_int()) }
 

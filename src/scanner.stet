@@ -35,6 +35,7 @@ pub fn Scanner.new<T>(take rows: List<List<T>>) -> Scanner<T> {
 // Moves the highlight on. A row that's left alone goes back to the rows, and those come to rest.
 pub fn Scanner.step(edit self) {
   claim identical(@rows, old @rows)
+  claim is_step(@rows.map(row => row.size), old @highlight, @highlight)
 
   match @highlight {
     :resting => {}
@@ -47,12 +48,25 @@ pub fn Scanner.step(edit self) {
   }
 }
 
+// A step skips nothing. After the last row or choice, it goes round again or gives up.
+pub spec fn is_step(row_sizes: [Int], from: Highlight, to: Highlight) -> Bool {
+  match from {
+    :resting => to is :resting
+    :row(row) if row + 1 < row_sizes.size => to is :row(next) and next == row + 1
+    :row(_) => to is :row(0) | :resting
+    :cell(row, column) if column + 1 < (row_sizes.get(row) else 0) =>
+      to is :cell(same, next) and same == row and next == column + 1
+    :cell(row, _) => to == :cell(row, 0) or to == :row(0)
+  }
+}
+
 // Wakes the scan, enters the highlighted row, or returns the highlighted choice.
 pub fn Scanner.choose<T: Copy>(edit self) -> T? {
   claim identical(@rows, old @rows)
   claim match old @highlight {
+    :resting => result is none and @highlight == :row(0)
+    :row(row) => result is none and @highlight == :cell(row, 0)
     :cell(row, column) => identical(result, some(@rows[row][column]))
-    else => result is none
   }
 
   match @highlight {
