@@ -15,12 +15,23 @@ pub fn Controls.new(keys: Keys, hold: Duration) -> Controls {
 }
 
 pub fn Controls.handle_events(edit self, edit desk: Desk) {
+  // Each switch is pressed by its own key, and by no other.
+  claim after ui.is_pressed(_, _, _) returned true { Controls.press called }
+  claim before Desk.press(_, switch) {
+    last ui.is_pressed(key, mods, _) returned true
+      and Keystroke { key, mods }
+        == if switch is :choose { old @keys.choose } else { old @keys.back }
+  }
+
   if ui.is_pressed(@keys.choose.key, mods: @keys.choose.mods) { @press(edit desk, :choose) }
   if ui.is_pressed(@keys.back.key, mods: @keys.back.mods) { @press(edit desk, :back) }
   @keep_time(edit desk.app)
 }
 
 fn Controls.press(edit self, edit desk: Desk, switch: Switch) {
+  claim Desk.press.calls.size
+    == if Filter.is_new_press returned true and Timing.on_key returned true { 1 } else { 0 }
+
   now = ui.elapsed()
   is_new = @filter.is_new_press(switch, now)
   is_trusted = @timing.on_key(now)
@@ -29,6 +40,11 @@ fn Controls.press(edit self, edit desk: Desk, switch: Switch) {
 }
 
 fn Controls.keep_time(edit self, edit state: App) {
+  // Each timer that fires is passed on, and the highlight steps just when that says to.
+  claim after ui.after(_, _) returned true { Timing.on_timer called }
+  claim App.step.calls.size == if Timing.on_timer returned true { 1 } else { 0 }
+  claim old state.scanner.highlight is :resting or ui.after called
+
   // No timer runs once a rest is on the screen, so the key that ends it is treated as after a
   // stall.
   if state.scanner.highlight is :resting and @timing.is_showing() { return }

@@ -49,6 +49,8 @@ pub fn Desk.start(folder: Folder, take local: Zone) -> Desk {
 
 // Replaces the open note. All the reading comes first, so a failure changes nothing.
 fn Desk.open(edit self, day: Date) {
+  claim if fails { identical(self, old self) } else { @day == day }
+
   file = @folder.read_note(day)
   saved = note_file.decode(file else "")
   recovered = @folder.read_draft(day).map(text => note_file.decode(text))
@@ -79,8 +81,37 @@ fn listed(names: [Text]) -> Text {
 }
 
 pub fn Desk.press(edit self, switch: Switch) {
+  claim App.press.calls.size == 1
+  claim before App.press(_, pressed) { pressed == switch }
+
+  // Choosing Save tries to save this day's note as it stands. Only a request writes a note's file.
+  spec chosen = (old @app).chosen_by(switch)
+  claim if chosen is some(:request(:save)) { Folder.save_note called }
+  claim before Folder.save_note(_, day, text, _) {
+    chosen is some(:request(_))
+      and day == old @day
+      and text
+        == Contents {
+          text: (old @app.note).text(),
+          presses_saved: (old @app.note).presses_saved(),
+        }.encode()
+  }
+
+  // It doesn't quit or leave a day unless that was chosen, and the note is saved.
+  claim if @has_quit and not old @has_quit { chosen is some(:request(:quit)) }
+  claim if (@has_quit and not old @has_quit) or @day != old @day {
+    chosen is some(:request(_)) and ((old self).is_saved() or Folder.save_note returned _)
+  }
+
+  // A note isn't marked as saved unless a save has succeeded.
+  claim @day != old @day or @saved == old @saved or @saved is none or Folder.save_note returned _
+
   pace_before = @app.pace
-  if @app.press(switch) is some(request) { @carry_out(request) }
+  if @app.press(switch) is some(request) {
+    prove identical(@app.note, old @app.note)
+    @carry_out(request)
+  }
+
   if @app.pace != pace_before {
     @folder.save_pace(@app.pace) catch e { @app.tell("Can't keep this pace for next time: {e}") }
   }
@@ -92,6 +123,8 @@ pub fn Desk.press(edit self, switch: Switch) {
 
 // Makes sure that the disk has the note as it stands, in the draft if it isn't saved.
 pub fn Desk.update_draft(edit self) {
+  claim identical(self, Desk { ..old self, draft: @draft })
+
   wanted: Draft = if @is_saved() { :absent } else { :holds(@contents()) }
   if wanted == @draft { return }
 
@@ -117,6 +150,9 @@ fn Desk.carry_out(edit self, request: Request) {
 
 // The note that's left is saved, so that the assistants don't go without it.
 fn Desk.turn_to(edit self, wanted: Date?) {
+  claim @day == old @day or (old self).is_saved() or Folder.save_note returned _
+  claim @day != old @day or @saved == old @saved or @saved is none or Folder.save_note returned _
+
   day = wanted else return @app.tell("The calendar ends here.")
   if day == @day { return }
   if not @is_saved() and not @save() { return }
@@ -163,6 +199,9 @@ fn Desk.is_saved(self) -> Bool { @saved == @contents() }
 
 // Returns whether it worked, and tells the writer either way.
 fn Desk.save(edit self) -> Bool {
+  claim result == Folder.save_note returned _
+  claim if result { @saved == (old self).contents() } else { @saved is none }
+
   contents = @contents()
   file = contents.encode()
   copy_name = @folder.save_note(@day, file, @file) catch e {

@@ -32,6 +32,10 @@ pub fn Folder.other_drafts(self, day: Date) -> List<Date> {
 // `known` is the version that the writer has seen. If someone has changed the file since, their
 // version is kept beside it, and this returns that copy's name.
 pub fn Folder.save_note(self, day: Date, text: Str, known: Text?) -> Text? {
+  claim if succeeds {
+    last io.save(_, written, is_durable) returned _ and written == text and is_durable
+  }
+
   found = io.read("{@path}/{day}.txt") catch io.Error { reason: :missing, .. } { List<u8>() }
   is_someone_elses = not found.is_empty() and found != text and found != (known else "")
   copy_name = if is_someone_elses { some(@keep_copy(day, found)) } else { none }

@@ -12,16 +12,16 @@ const longest_catch_up = 120ms
 
 // A stop of the highlight is three waits: for the drawing, for the writer, and a last moment. A
 // wait that overruns by more than its `slack` has stalled. A press has more, as it writes the
-// draft.
-table Wait      | slack: Duration {
-  drawing_step  | 20ms
-  drawing_press | 200ms
-  showing       | 20ms
-  last_moment   | 2ms
+// draft. `timers_left` is the most that can fire until the next step.
+table Wait      | slack: Duration | timers_left: Int {
+  drawing_step  | 20ms            | 5
+  drawing_press | 200ms           | 5
+  showing       | 20ms            | 3
+  last_moment   | 2ms             | 2
   // It stalled with this highlight on the screen, so a key that's waiting was meant for it.
-  catching_up   | 2ms
+  catching_up   | 2ms             | 1
   // It stalled as the screen changed, so nobody can tell what a key that's waiting was meant for.
-  unsure        | 0ms
+  unsure        | 0ms             | 4
 }
 
 pub type Timing {
@@ -41,11 +41,16 @@ pub fn Timing.is_showing(self) -> Bool { @wait is :showing }
 // Returns whether the key can be trusted. Each key starts the stop again, so the highlight waits
 // for a held switch to be let go.
 pub fn Timing.on_key(edit self, now: Duration) -> Bool {
+  // A key is ignored only after a stall, and always if the screen may have changed in that stall.
+  claim result
+    == not (old @wait is :unsure or ((old self).is_drawing() and (old self).has_stalled(now)))
+  claim if (old self).has_stalled(now) or old @wait is :catching_up | :unsure { @wait is :unsure }
+
   @is_after_key = true
   if @wait is :unsure { return false }
 
   has_stalled = @has_stalled(now)
-  is_trusted = not (has_stalled and @wait is :drawing_step | :drawing_press)
+  is_trusted = not (has_stalled and @is_drawing())
   if has_stalled or @wait is :catching_up {
     // Any key behind this one was pressed before this one had changed the screen.
     @start(:unsure, now, longest_catch_up)
@@ -58,6 +63,17 @@ pub fn Timing.on_key(edit self, now: Duration) -> Bool {
 
 // Call this when the wait has lasted its `length`. Returns whether the highlight should step.
 pub fn Timing.on_timer(edit self, now: Duration, chosen: Pace) -> Bool {
+  // However late the timers are, one of any five in a row brings a step.
+  claim 1 <= @wait.timers_left <= 5 and (result or @wait.timers_left < (old @wait).timers_left)
+
+  // No key that waited through a stall is used for a highlight that came during it or after it.
+  claim if (old self).has_stalled(now) and (result or (old self).is_drawing()) { @wait is :unsure }
+
+  // Keys are ignored only after a stall, and only for one short wait.
+  claim if @wait is :unsure {
+    (old self).has_stalled(now) and old @wait is not :unsure and @length <= 120ms
+  }
+
   has_stalled = @has_stalled(now)
   catch_up = min(moment + @lateness(now), longest_catch_up)
   match @wait {
@@ -84,6 +100,8 @@ pub fn Timing.on_timer(edit self, now: Duration, chosen: Pace) -> Bool {
 
   false
 }
+
+fn Timing.is_drawing(self) -> Bool { @wait is :drawing_step | :drawing_press }
 
 fn Timing.lateness(self, now: Duration) -> Duration { now - @began - @length }
 
