@@ -89,6 +89,15 @@ pub fn App.press(edit self, switch: Switch) -> Request? {
       }
   }
 
+  // Where the highlight goes next.
+  claim match (switch, old @scanner.highlight) {
+    (:back, :row(_)) => @scanner.highlight == :row(0) and @page == :letters
+    (:back, _) | (:choose, :resting) => @scanner.highlight == :row(0) and @page == old @page
+    (:choose, :row(row)) => @scanner.highlight == :cell(row, 0) and @page == old @page
+    (:choose, :cell(_, _)) =>
+      @scanner.highlight == :row(0) or (chosen is some(action) and action.repeats())
+  }
+
   // Whatever else changes the note can be undone.
   claim chosen is some(:undo) or identical(@note, old @note) or note.undoes_to(@note, old @note)
 

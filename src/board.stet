@@ -2,6 +2,7 @@
 import unicode
 import ./note { Edit, Motion, Note }
 import ./predictor { Counts }
+import ./scanner
 
 pub table Page | label: Str {
   letters      | "Keep writing"
@@ -46,7 +47,28 @@ const file_row: List<Action> = [
   :turn_to(:quitting),
 ]
 
+// The page that has to offer each action, apart from predicted words and other alphabets' letters.
+// It names every case, so a new action has to be given a place.
+pub spec fn home_of(action: Action) -> Page? {
+  match action {
+    :change(:write('a'..='z' | ' ' | '\n' | '.' | ',' | '?' | '!' | ':' | '-' | '\'')) => :letters
+    :change(:write('0'..='9' | '/' | '%' | '(' | ')' | '+')) => :numbers
+    :change(:write(_) | :complete(_)) => none
+    :change(:erase | :erase_word | :flip_case) | :undo | :slower | :faster => :letters
+    :change(:move(_)) => :moves
+    :request(:save) => :letters
+    :request(:day_before | :day_after | :today) => :days
+    :request(:quit) | :turn_to(:letters) => :quitting
+    :turn_to(_) => :letters
+  }
+}
+
 pub fn rows(page: Page, note: Note, other_notes: Counts) -> List<List<Action>> {
+  claim scanner.is_board(result)
+  claim every action: Action {
+    if home_of(action) == page { result.any(row => row.has(action)) }
+  }
+
   match page {
     :letters => word_rows(note, other_notes)
       + letter_rows.map(row => characters(row))

@@ -138,13 +138,6 @@ pub fn Note.edited(self, wanted: Edit) -> Note {
   next
 }
 
-// Nothing calls this. It's here for its claim, which puts the two above together.
-pub fn Note.apply_and_undo(edit self, wanted: Edit) {
-  claim identical(self, old self)
-
-  if @apply(wanted) { _ = @undo() }
-}
-
 // Returns the change that undoes this one.
 fn Note.make(edit self, change: Change) -> Change {
   require change.start <= change.end <= @marks.size

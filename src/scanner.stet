@@ -87,30 +87,6 @@ pub fn Scanner.restart(edit self) {
   @start_at(:row(0))
 }
 
-// Wherever the highlight is, backing out, waiting and pressing twice gets any choice on the board.
-// Nothing calls this. It's here for its claim.
-pub fn Scanner.reach<T: Copy>(edit self, row: Size, column: Size) -> T? {
-  require row < @rows.size and column < @rows[row].size
-
-  claim identical(result, some((old @rows)[row][column]))
-
-  @restart()
-  for at in 0..row {
-    invariant identical(@rows, old @rows) and @highlight == :row(at)
-
-    @step()
-  }
-
-  _ = @choose()
-  for at in 0..column {
-    invariant identical(@rows, old @rows) and @highlight == :cell(row, at)
-
-    @step()
-  }
-
-  @choose()
-}
-
 fn Scanner.start_at(edit self, highlight: Highlight) {
   require is_on(@rows, highlight)
 

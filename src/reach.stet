@@ -1,0 +1,64 @@
+// Proves that the switches can do everything, by doing it as the writer would. Nothing calls these.
+// They're here for their claims, and use only the `press` and `step` that the program runs.
+import ./app { App }
+import ./board { Action }
+
+// Whatever state the app is in, the writer can get to where one more press chooses this action.
+pub fn reach(edit state: App, action: Action, home: board.Page) {
+  proved require board.home_of(action) == home
+
+  claim state.chosen_by(:choose) == action
+  claim identical(state.note, old state.note) and state.page == home
+
+  _ = state.press(:back)
+  _ = state.press(:back)
+  if home != :letters {
+    prove board.home_of(:turn_to(home)) == board.Page.letters
+    highlight(edit state, :turn_to(home))
+    _ = state.press(:choose)
+  }
+
+  highlight(edit state, action)
+}
+
+// From the start of a scan, waiting and one press get to any choice, such as a predicted word.
+pub fn highlight(edit state: App, action: Action) {
+  proved require state.scanner.highlight == :row(0)
+  proved require state.scanner.rows.any(row => row.has(action))
+
+  claim state.chosen_by(:choose) == action and is_unchanged(state, old state)
+
+  row = state.scanner.rows.find_where(actions => actions.has(action)) else return
+  column = state.scanner.rows[row].find(action) else return
+  for at in 0..row {
+    invariant is_unchanged(state, old state) and state.scanner.highlight == :row(at)
+
+    state.step()
+  }
+
+  _ = state.press(:choose)
+  for at in 0..column {
+    invariant is_unchanged(state, old state) and state.scanner.highlight == :cell(row, at)
+
+    state.step()
+  }
+}
+
+// If a choice changes the note, going to Undo and choosing it puts the note back.
+pub fn choose_and_undo(edit state: App) {
+  proved require state.chosen_by(:choose) is some(:change(_))
+
+  claim identical(state.note, old state.note)
+
+  before = copy state.note
+  _ = state.press(:choose)
+  if state.note == before { return }
+  reach(edit state, :undo, :letters)
+  _ = state.press(:choose)
+}
+
+spec fn is_unchanged(now: App, before: App) -> Bool {
+  identical(now.note, before.note)
+    and now.page == before.page
+    and identical(now.scanner.rows, before.scanner.rows)
+}
