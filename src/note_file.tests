@@ -4,9 +4,15 @@ test "a note is its text and then its count" {
 }
 
 test "a note reads back exactly" (lines: List<Text>, presses_saved: Size) {
-  // `decode` is the only way that outside text gets into a note, so no note has a CR or a BOM.
-  text = lines.join("\n").replace("\r", "").replace("\u{feff}", "")
+  // `decode` is the only way that outside text gets into a note, so no note has a CR.
+  text = lines.join("\n").replace("\r", "")
   contents = Contents { text, presses_saved }
+  expect decode(contents.encode()) == contents
+}
+
+test "a byte-order mark that's part of the text reads back" {
+  // Joining two files leaves one in the middle, and erasing can bring it to the front.
+  contents = Contents { text: decode("a\u{feff}Tea").text[1..] }
   expect decode(contents.encode()) == contents
 }
 
