@@ -69,6 +69,13 @@ pub fn rows(page: Page, note: Note, other_notes: Counts) -> List<List<Action>> {
     if home_of(action) == page { result.any(row => row.has(action)) }
   }
 
+  // The predicted words are the first row, in their order.
+  spec offers = predictor.predict(other_notes, note.chars(), note.cursor)
+  claim if page is :letters and not offers.is_empty() {
+    result[0].size == offers.size
+      and every at, word in offers { result[0][at] == :change(:complete(note.in_case(word))) }
+  }
+
   match page {
     :letters => word_rows(note, other_notes)
       + letter_rows.map(row => characters(row))

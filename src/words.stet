@@ -6,14 +6,43 @@ pub data Span { start: Size, end: Size }
 
 // Numbers are words too, so that a dose or a time is learned whole.
 pub fn spans(text: [Char]) -> List<Span> {
+  // The words are the longest runs that belong in one, in order, and none is missed.
+  claim every span in result { is_word(text, span) }
+  claim every at in 1..result.size { result[at - 1].end < result[at].start }
+  claim covers(result, text, text.size)
+
   var found = List<Span>(), start = 0
-  for at in 0..=text.size {
-    if at < text.size and (is_word_char(text[at]) or joins(text, at)) { continue }
+  for at in 0..text.size + 1 {
+    invariant 0 <= start <= at and (at <= text.size or start == at)
+    invariant (start == 0 or not is_in_word(text, start - 1))
+      and every i in start..at { is_in_word(text, i) }
+    invariant every span in found { is_word(text, span) and span.end < start }
+    invariant every i in 1..found.size { found[i - 1].end < found[i].start }
+    invariant covers(found, text, start)
+
+    if is_in_word(text, at) { continue }
     if start < at { found.push(Span { start, end: at }) }
     start = at + 1
   }
 
   found
+}
+
+spec fn is_word(text: [Char], span: Span) -> Bool {
+  span.start < span.end <= text.size
+    and (span.start == 0 or not is_in_word(text, span.start - 1))
+    and not is_in_word(text, span.end)
+    and every at in span.start..span.end { is_in_word(text, at) }
+}
+
+spec fn covers(found: [Span], text: [Char], end: Int) -> Bool {
+  every at in 0..min(end, text.size) {
+    not is_in_word(text, at) or any span in found { span.start <= at < span.end }
+  }
+}
+
+fn is_in_word(text: [Char], at: Size) -> Bool {
+  at < text.size and (is_word_char(text[at]) or joins(text, at))
 }
 
 // Returns where the word that's being typed at the end of `text` starts, or the end if there's
