@@ -107,11 +107,7 @@ pub fn Desk.press(edit self, switch: Switch) {
   claim @day != old @day or @saved == old @saved or @saved is none or Folder.save_note returned _
 
   pace_before = @app.pace
-  if @app.press(switch) is some(request) {
-    prove identical(@app.note, old @app.note)
-    @carry_out(request)
-  }
-
+  if @app.press(switch) is some(request) { @carry_out(request) }
   if @app.pace != pace_before {
     @folder.save_pace(@app.pace) catch e { @app.tell("Can't keep this pace for next time: {e}") }
   }

@@ -67,10 +67,6 @@ fn split_off_count(plain: Str) -> Contents {
   }
 
   for at, line in reverse lines {
-    invariant every contents: Contents {
-      if spells(plain, contents) { at >= lines.size - 1 }
-    }
-
     presses_saved = count_in(line) else continue
     text_lines = without_last_blank(lines[..at]) + without_last_blank(lines[at + 1..])
     return Contents { text: text_lines.join("\n"), presses_saved }
@@ -87,20 +83,13 @@ proof fn lines_of_file(file: [u8], contents: Contents) {
   claim file.parts('\n') == text.parts('\n') + [[], count, []]
   claim text.parts('\n').join("\n") == text
 
-  number_reads_back(contents.presses_saved, 0)
-  prove not count.has('\n')
-  parts_join(text, '\n', [])
   parts_join(text + ['\n'], '\n', count)
-  parts_join(text + ['\n', '\n'] + count, '\n', [])
-  parts_rejoin(text, text.parts('\n'), "\n")
 }
 
 fn count_in(line: Str) -> Size? {
   claim if line.is_empty() { result is none }
   claim every count: Size {
     if line.bytes == count_line(count) { result == count }
-  } by {
-    number_reads_back(count, 0)
   }
 
   digits = try line.strip_prefix(count_label)

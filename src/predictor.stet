@@ -35,6 +35,7 @@ pub fn Counts.learn(edit self, text: [Char], unfinished: Span = Span { start: 0,
   spans = words.spans(text)
   var previous = Text(no_word), gap_start = 0
   for at, span in spans {
+    // The words so far have been counted.
     invariant every word: Text {
       @uses(word) == (old self).uses(word) + times_used(text, spans, unfinished, at, word)
     }
@@ -47,6 +48,7 @@ pub fn Counts.learn(edit self, text: [Char], unfinished: Span = Span { start: 0,
       }
     }
 
+    // The loop carries the last word, and where it ended.
     invariant if at == 0 {
       previous == no_word
     } else {
@@ -57,7 +59,6 @@ pub fn Counts.learn(edit self, text: [Char], unfinished: Span = Span { start: 0,
     spelling = words.text_of(text[span.start..span.end])
     key = key_of(spelling)
     prove key_at(text, span) == key
-    prove key_before(text, spans.get(at - 1), span.start) == previous
     prove every other: Text { follows(text, spans, at, other) == (other == previous) }
     prove every word: Text {
       is_use(text, spans, unfinished, at, word)

@@ -16,8 +16,6 @@ pub fn spans(text: [Char]) -> List<Span> {
     invariant 0 <= start <= at and (at <= text.size or start == at)
     invariant (start == 0 or not is_in_word(text, start - 1))
       and every i in start..at { is_in_word(text, i) }
-    invariant every span in found { is_word(text, span) and span.end < start }
-    invariant every i in 1..found.size { found[i - 1].end < found[i].start }
     invariant covers(found, text, start)
 
     if is_in_word(text, at) { continue }
