@@ -15,6 +15,8 @@ pub fn Controls.new(keys: Keys, hold: Duration) -> Controls {
 }
 
 pub fn Controls.handle_events(edit self, edit desk: Desk) {
+  claim ui.is_pressed.calls.size == 2 and Controls.keep_time called
+
   // Each switch is pressed by its own key, and by no other.
   claim after ui.is_pressed(_, _, _) returned true { Controls.press called }
   claim before Desk.press(_, switch) {
@@ -29,6 +31,7 @@ pub fn Controls.handle_events(edit self, edit desk: Desk) {
 }
 
 fn Controls.press(edit self, edit desk: Desk, switch: Switch) {
+  claim Filter.is_new_press called and Timing.on_key called
   claim Desk.press.calls.size
     == if Filter.is_new_press returned true and Timing.on_key returned true { 1 } else { 0 }
 

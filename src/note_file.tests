@@ -28,3 +28,8 @@ test "a note from another editor loses none of its words" {
   expect decode("Presses saved by prediction: -1")
     == Contents { text: "Presses saved by prediction: -1" }
 }
+
+test "whatever file is opened, it reads the same once it's saved" (parts: List<Text>) {
+  opened = decode(parts.join(each("\r", "\r\n", "\u{feff}", "\nPresses saved by prediction: 4\n")))
+  expect decode(opened.encode()) == opened
+}

@@ -15,6 +15,12 @@ pub type Filter { pub readonly hold: Duration, last: Press? = none }
 pub fn Filter.new(hold: Duration) -> Filter { Filter { hold } }
 
 pub fn Filter.is_new_press(edit self, switch: Switch, now: Duration) -> Bool {
+  // A press is ignored only if the same switch was seen within the hold.
+  claim result
+    or (old @last is some(last)
+      and last.switch == switch
+      and now - max(last.began, last.last_seen) < old @hold)
+
   if edit @last is some(press)
       and press.switch == switch
       and (now - press.began < @hold or now - press.last_seen < min(repeat_gap, @hold)) {

@@ -66,7 +66,7 @@ pub fn Timing.on_timer(edit self, now: Duration, chosen: Pace) -> Bool {
   // However late the timers are, one of any five in a row brings a step.
   claim 1 <= @wait.timers_left <= 5 and (result or @wait.timers_left < (old @wait).timers_left)
 
-  // No key that waited through a stall is used for a highlight that came during it or after it.
+  // If the screen changes in a stall or straight after it, the keys that waited are ignored.
   claim if (old self).has_stalled(now) and (result or (old self).is_drawing()) { @wait is :unsure }
 
   // Keys are ignored only after a stall, and only for one short wait.
