@@ -3,6 +3,7 @@
 ## Open questions
 - Does the note that's being written count as an "earlier note"? Here its finished words count at once, since the spec speaks of choices that teach.
 - Should the count of saved presses be in the file that the assistants read? Here it's that file's last line.
+- Should a prediction that didn't help count against the presses saved, as when it's erased, or the word was already spelled and a full stop follows? Here it counts as nothing, so the count is never negative.
 - Should the back switch also undo? Here it never changes the note, so a stray press of it costs nothing. Undo is on the board.
 
 ## Rules that must always hold
@@ -33,4 +34,4 @@
 - The pace goes from 0.2 to 10 seconds a step, and is kept in the folder's file `pace`, in milliseconds.
 - Turning to another day saves the open note first, and stays on it if that fails. A note stays open past midnight.
 - On a small screen, a line of the note and the whole board always show. A notice takes the row of the pace and the count if it needs it, and one that still doesn't fit is shown in parts, five seconds each. The date is shortened, and the longest offers are cut and are named in the bottom line.
-- If the program stalls, the first press made meanwhile gets what was on the screen, and any others are ignored. If it stalled just as the screen changed, the first is ignored too, and the highlight gets a whole stop again. Keys count again within about 120 ms.
+- If the program stalls past the end of a step, the first press made meanwhile gets what was on the screen, and any others are ignored. If it stalled just as the screen changed, the first is ignored too, and the highlight gets a whole stop again. Keys count again within about 120 ms. They're also ignored for that long after the press that ends a rest.
