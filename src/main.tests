@@ -168,6 +168,18 @@ test "a word that's saved and then undone isn't predicted the next day" with sce
   })
 }
 
+test "an undone word isn't predicted the next day, even if the undoing wasn't saved"
+    with scenarios {
+  with_machine(() => {
+    var writer = Writer.start()
+    writer.pick(["O", "x", "Space", "Save", "Undo", "Undo", "Undo"])
+    writer.press("\x03")
+    writer.wait(24h)
+    next_day = Writer.start()
+    expect next_day.sees("Still not saved") and not next_day.sees("Ox")
+  })
+}
+
 test "on a full disk it says so, doesn't quit, and can save later" with scenarios {
   with_machine(() => {
     var writer = Writer.start()
