@@ -1,0 +1,60 @@
+// Runs of writing over several days, compared with what the writer last saw in each day's note.
+import io
+import system { FakeDisk }
+import tasks
+import ./board { Action }
+
+with Fs, Disk, FileInfo, FileControl = FakeDisk.new()
+
+fn started() -> Desk {
+  io.make_folders("notes")
+  Desk.start(Folder.new("notes"), Zone.new_utc())
+}
+
+// Makes each choice as the writer would, by waiting and pressing, from the first page.
+fn Desk.pick(edit self, actions: [Action]) {
+  for _ in 0..2 { @press(:back) }
+  for action in actions {
+    rows = @app.scanner.rows
+    row = rows.find_where(choices => choices.has(action)) else panic("it isn't on the board")
+    for steps in [row, rows[row].find(action) else panic("it has moved")] {
+      for _ in 0..steps { @app.step() }
+      @press(:choose)
+    }
+  }
+}
+
+// A restart stands for any way that the program can end, since it gets no warning.
+type Deed = letter | space | undo | save | day_before | day_after | restart | restart_next_day
+type Deeds = List<Deed> where it.size <= 30
+
+fn Desk.perform(edit self, deed: Deed) {
+  match deed {
+    :letter => @pick([:change(:write('t'))])
+    :space => @pick([:change(:write(' '))])
+    :undo => @pick([:undo])
+    :save => @pick([:request(:save)])
+    :day_before => @pick([:turn_to(:days), :request(:day_before)])
+    :day_after => @pick([:turn_to(:days), :request(:day_after)])
+    :restart => self = started()
+    :restart_next_day => {
+      _ = tasks.sleep(24h)
+      self = started()
+    }
+  }
+}
+
+test "the offers come from each note as the writer left it, saved or not" (deeds: Deeds) {
+  var desk = started(), notes = Map<Date, List<Char>>()
+  for deed in deeds {
+    desk.perform(deed)
+    notes[desk.day] = desk.app.note.chars()
+
+    var others = Counts.new()
+    for day, text in notes {
+      if day != desk.day { others.learn(text) }
+    }
+
+    expect desk.app.scanner.rows == board.rows(desk.app.page, desk.app.note, others)
+  }
+}
