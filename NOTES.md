@@ -19,6 +19,7 @@
 - A sentence ends at . ? ! or the end of a line.
 - The first letter of a sentence is a capital. Capital, or Small, flips the case of the next letter only.
 - Undo takes back one choice that changed the note, the cursor or the case. It goes back as far as when the note was opened.
+- A day that was left unsaved teaches the predictor from its draft, in place of its file. A file whose name begins with a dot teaches nothing.
 - Word pairs don't cross the end of a sentence. At the start of one, words are ranked by how often they've started a sentence.
 - Ties in the ranking go to the word that's used more anywhere, and then by the alphabet. Case makes no difference to a count, and a word is offered as it's most often spelled.
 - A predicted word comes with a space. Closing punctuation, an apostrophe or a new line takes the place of that space.

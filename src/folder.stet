@@ -58,12 +58,11 @@ pub fn Folder.read_pace(self) -> Pace {
 
 pub fn Folder.save_pace(self, chosen: Pace) { io.save("{@path}/pace", "{chosen}\n") }
 
-// Counts the words of every text file but this day's, which is counted as it's edited. A file that
-// can't be read mustn't stop the writing, so it's only named in the list that's returned.
+// Counts the words of every note but this day's, which is counted as it's edited. A file that can't
+// be read mustn't stop the writing, so it's only named in the list that's returned.
 pub fn Folder.learn_other_notes(self, day: Date) -> (Counts, List<Text>) {
   var counts = Counts.new(), unreadable = List<Text>()
-  for name in io.list_names(@path) {
-    if not name.ends_with(".txt") or name.starts_with(".") or name == "{day}.txt" { continue }
+  for name in @other_notes(day) {
     file = io.read_text("{@path}/{name}") catch _ {
       unreadable.push(name)
       continue
@@ -73,4 +72,13 @@ pub fn Folder.learn_other_notes(self, day: Date) -> (Counts, List<Text>) {
   }
 
   (counts, unreadable)
+}
+
+// A draft stands in for its day's text file, which may still have words that were undone.
+fn Folder.other_notes(self, day: Date) -> List<Text> {
+  drafted = @other_drafts(day)
+  left_out = (drafted + [day]).map(other => "{other}.txt")
+  texts = io.list_names(@path)
+    .filter(name => name.ends_with(".txt") and not name.starts_with(".") and not left_out.has(name))
+  texts + drafted.map(other => "{other}.draft")
 }
