@@ -207,6 +207,31 @@ test "saving keeps what someone else has written in the file meanwhile" with sce
   })
 }
 
+test "Save and quit writes a saved note again if its file has gone" with scenarios {
+  with_machine(() => {
+    var writer = Writer.start()
+    writer.pick(["T", "Save"])
+    path = note_path()
+    main_host().edit_disk((edit disk) => disk.files.retain((name, _) => not name.ends_with(path)))
+    expect read_file(path) is none
+    writer.pick(["Quit…", "Save and quit"])
+    expect writer.process.wait_for_exit(1s) == 0
+    expect read_file(path) == "T\n\nPresses saved by prediction: 0\n"
+  })
+}
+
+test "leaving a saved note that someone has written over keeps both versions" with scenarios {
+  with_machine(() => {
+    var writer = Writer.start()
+    writer.pick(["T", "Save"])
+    write_file(note_path(), "Out of milk. Jo")
+    writer.pick(["Day…", "Day after"])
+    expect read_file(note_path()) == "Out of milk. Jo"
+    expect read_file(note_path().replace("txt", "1.bak")) == "T\n\nPresses saved by prediction: 0\n"
+    expect writer.sees("(tomorrow)") and writer.sees("1.bak")
+  })
+}
+
 test "an unreadable note is named, and is never opened to be saved over" with scenarios {
   with_machine(files: [("notes/old.txt", [0xff])], () => {
     var writer = Writer.start()
