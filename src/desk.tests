@@ -58,3 +58,46 @@ test "the offers come from each note as the writer left it, saved or not" (deeds
     expect desk.app.scanner.rows == board.rows(desk.app.page, desk.app.note, others)
   }
 }
+
+type Event = writer(Deed) | quit | assistant_writes | assistant_removes
+type Events = List<Event> where it.size <= 30
+
+fn is_in_folder(text: Str) -> Bool {
+  for name in io.list_names("notes") {
+    if note_file.decode(io.read_text("notes/{name}")).text == text { return true }
+  }
+
+  false
+}
+
+test "whoever changes the files, the program loses nobody's writing" (events: Events) {
+  var desk = started(), theirs = Map<Date, Text>()
+  for number, event in events {
+    (day, his) = (desk.day, desk.app.note.text())
+    match event {
+      :writer(deed) => desk.perform(deed)
+      :quit => {
+        desk.pick([:turn_to(:quitting), :request(:quit)])
+        expect desk.has_quit
+        desk = started()
+      }
+      :assistant_writes => {
+        theirs[day] = "Done {number}"
+        io.save("notes/{day}.txt", "Done {number}")
+      }
+      :assistant_removes => {
+        _ = theirs.swap_remove(day)
+        io.remove("notes/{day}.txt")
+      }
+    }
+
+    if event is :writer(:day_before | :day_after) { expect desk.day != day }
+    if event is :quit | :writer(:save | :day_before | :day_after) {
+      expect his.is_empty() or is_in_folder(his)
+    }
+
+    // Once he has seen their version, it's his to change.
+    theirs.retain((_, text) => text != desk.app.note.text())
+    for _, text in theirs { expect is_in_folder(text) }
+  }
+}
