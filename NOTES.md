@@ -5,6 +5,7 @@
 - Should the count of saved presses be in the file that the assistants read? Here it's that file's last line.
 - Should a prediction that didn't help count against the presses saved, as when it's erased, or the word was already spelled and a full stop follows? Here it counts as nothing, so the count is never negative.
 - Should the back switch also undo? Here it never changes the note, so a stray press of it costs nothing. Undo is on the board.
+- When an assistant changes a note that's open and already saved, whose version should the assistants read once he leaves it? Here theirs stays, since it's the later one, and his goes in a .bak. Choosing Save puts his back.
 
 ## Rules that must always hold
 1. I can do everything with my two switches, including saving and undoing.
@@ -26,6 +27,7 @@
 - A prediction saves two presses for each character that it adds, less the two that chose it. Presses for Capital or Numbers aren't counted. Erasing any of those characters takes its saving back. Presses for corrections aren't counted, and nor is a prediction that has no character left in the note.
 - Once a note is opened again, its earlier count stands, even if those words are erased.
 - If someone else changed a note's file while it was open, saving keeps their version as DATE.1.bak, DATE.2.bak and so on.
+- If they changed it and he has no unsaved changes, quitting or turning the day leaves their version in place, and keeps his as a .bak. If they removed or emptied it, it's written again. Until then the title still says "saved", and Ctrl-C makes no such check.
 - If a save fails, the program says so and doesn't quit.
 - Only one copy of the program runs in a folder at a time.
 - A file that isn't UTF-8 is named on the screen and not learned from. If it's the day's own note, it isn't opened.

@@ -1,4 +1,5 @@
 // Joins the app to the folder: opens a day's note, and carries out the choices that need the disk.
+import io
 import time { Date }
 import zone { Zone }
 import ./app { App }
@@ -17,8 +18,8 @@ pub type Desk {
   day: Date,
   // The note's file as the writer last saw it, if he has.
   file: Text? = none,
-  // What the note's file says. It's none after a save that failed, which may have left either
-  // version.
+  // What the note's file said when it was last opened or saved. It's none after a save that failed,
+  // which may have left either version.
   saved: Contents? = none,
   draft: Draft = :unknown,
   pub readonly has_quit: Bool = false,
@@ -97,10 +98,10 @@ pub fn Desk.press(edit self, switch: Switch) {
         }.encode()
   }
 
-  // It doesn't quit or leave a day unless that was chosen, and the note is saved.
+  // It doesn't quit or leave a day unless that was chosen, and the note has been put away.
   claim if @has_quit and not old @has_quit { chosen is some(:request(:quit)) }
   claim if (@has_quit and not old @has_quit) or @day != old @day {
-    chosen is some(:request(_)) and ((old self).is_saved() or Folder.save_note returned _)
+    chosen is some(:request(_)) and Desk.put_away returned true
   }
 
   // A note isn't marked as saved unless a save has succeeded.
@@ -137,7 +138,7 @@ pub fn Desk.update_draft(edit self) {
 fn Desk.carry_out(edit self, request: Request) {
   match request {
     :save => _ = @save()
-    :quit => @has_quit = @is_saved() or @save()
+    :quit => @has_quit = @put_away()
     :day_before => @turn_to(@day.plus_days(-1))
     :day_after => @turn_to(@day.plus_days(1))
     :today => @turn_to(@today())
@@ -146,12 +147,12 @@ fn Desk.carry_out(edit self, request: Request) {
 
 // The note that's left is saved, so that the assistants don't go without it.
 fn Desk.turn_to(edit self, wanted: Date?) {
-  claim @day == old @day or (old self).is_saved() or Folder.save_note returned _
+  claim @day == old @day or Desk.put_away returned true
   claim @day != old @day or @saved == old @saved or @saved is none or Folder.save_note returned _
 
   day = wanted else return @app.tell("The calendar ends here.")
   if day == @day { return }
-  if not @is_saved() and not @save() { return }
+  if not @put_away() { return }
   {
     @update_draft()
     @open(day)
@@ -201,8 +202,7 @@ fn Desk.save(edit self) -> Bool {
   contents = @contents()
   file = contents.encode()
   copy_name = @folder.save_note(@day, file, @file) catch e {
-    @saved = none
-    @app.tell("NOT SAVED: {e}")
+    @record_failed_save(e)
     return false
   }
 
@@ -212,4 +212,45 @@ fn Desk.save(edit self) -> Bool {
   if copy_name is some(name) { @app.tell("The version that it replaced is in {name}.") }
 
   true
+}
+
+// Returns whether the note can be closed without losing it. Someone may have changed its file since
+// it was saved. Theirs is then the later version, so it stays where the assistants read it.
+fn Desk.put_away(edit self) -> Bool {
+  // Having been saved earlier isn't enough, unless there's no text to lose.
+  claim result
+    == (((old self).is_saved() and (old @app).note.marks.is_empty())
+      or Folder.compare_note returned :same
+      or Folder.save_note returned _
+      or Folder.set_aside returned _)
+  claim before Folder.compare_note(_, day, sought) {
+    day == old @day and sought == (old self).contents()
+  }
+
+  claim before Folder.set_aside(_, day, kept) { day == old @day and kept == (old self).contents() }
+
+  // Changes that he hasn't saved always go in the note's own file.
+  claim if result { (old self).is_saved() or Folder.save_note returned _ }
+
+  if not @is_saved() { return @save() }
+  if @app.note.marks.is_empty() { return true }
+  {
+    match @folder.compare_note(@day, @contents()) {
+      :same => true
+      :nothing => @save()
+      :changed => {
+        name = @folder.set_aside(@day, @contents())
+        @app.tell("Someone changed {@day}.txt. Your version is in {name}.")
+        true
+      }
+    }
+  } catch e {
+    @record_failed_save(e)
+    false
+  }
+}
+
+fn Desk.record_failed_save(edit self, problem: io.Error) {
+  @saved = none
+  @app.tell("NOT SAVED: {problem}")
 }

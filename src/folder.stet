@@ -2,7 +2,7 @@
 // beside it, so that the assistants never read half an instruction.
 import io
 import time { Date }
-import ./note_file
+import ./note_file { Contents }
 import ./pace { Pace }
 import ./predictor { Counts }
 
@@ -36,11 +36,29 @@ pub fn Folder.save_note(self, day: Date, text: Str, known: Text?) -> Text? {
     last io.save(_, written, is_durable) returned _ and written == text and is_durable
   }
 
-  found = io.read("{@path}/{day}.txt") catch io.Error { reason: :missing, .. } { List<u8>() }
+  found = @note_bytes(day)
   is_someone_elses = not found.is_empty() and found != text and found != (known else "")
   copy_name = if is_someone_elses { some(@keep_copy(day, found)) } else { none }
   io.save("{@path}/{day}.txt", text)
   copy_name
+}
+
+pub type Found = same | changed | nothing
+
+// Says whether a day's file has these contents now.
+pub fn Folder.compare_note(self, day: Date, contents: Contents) -> Found {
+  found = @note_bytes(day)
+  if found.is_empty() { return :nothing }
+  if found.utf8() is some(text) and note_file.decode(text) == contents { :same } else { :changed }
+}
+
+// Keeps the writer's version beside the day's file, and returns that copy's name.
+pub fn Folder.set_aside(self, day: Date, contents: Contents) -> Text {
+  @keep_copy(day, contents.encode())
+}
+
+fn Folder.note_bytes(self, day: Date) -> List<u8> {
+  io.read("{@path}/{day}.txt") catch io.Error { reason: :missing, .. } { List<u8>() }
 }
 
 fn Folder.keep_copy(self, day: Date, contents: [u8]) -> Text {

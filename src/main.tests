@@ -232,6 +232,17 @@ test "leaving a saved note that someone has written over keeps both versions" wi
   })
 }
 
+test "it doesn't quit if a note that was written over can't be set aside" with scenarios {
+  with_machine(() => {
+    write_file(note_path(), "Tea")
+    var writer = Writer.start()
+    write_file(note_path(), [0xff])
+    main_host().edit_disk((edit disk) => disk.free_bytes = 0)
+    writer.pick(["Quit…", "Save and quit"])
+    expect writer.sees("NOT SAVED") and writer.sees("· not saved") and writer.sees("Tea▏")
+  })
+}
+
 test "an unreadable note is named, and is never opened to be saved over" with scenarios {
   with_machine(files: [("notes/old.txt", [0xff])], () => {
     var writer = Writer.start()
