@@ -19,3 +19,9 @@ test "the other switch counts at once" {
   var filter = Filter.new(700ms)
   expect filter.is_new_press(:choose, 0s) and filter.is_new_press(:back, 10ms)
 }
+
+test "a switch that bounces counts once, even if the other was touched in between" {
+  var filter = Filter.new(700ms)
+  expect filter.is_new_press(:choose, 0s) and filter.is_new_press(:back, 10ms)
+  expect not filter.is_new_press(:choose, 20ms) and not filter.is_new_press(:back, 30ms)
+}
