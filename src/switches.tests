@@ -25,3 +25,20 @@ test "a switch that bounces counts once, even if the other was touched in betwee
   expect filter.is_new_press(:choose, 0s) and filter.is_new_press(:back, 10ms)
   expect not filter.is_new_press(:choose, 20ms) and not filter.is_new_press(:back, 30ms)
 }
+
+// `gap` is the time since the key before, in steps of 5 ms.
+data Arrival { switch: Switch, gap: u8 }
+
+test "a key counts unless its own switch is in its hold or is repeating" (keys: List<Arrival>) {
+  hold = each(700ms, 100ms, 0s)
+  var filter = Filter.new(hold), now = 0s, seen = List<(Switch, Duration, Bool)>()
+  for key in keys {
+    now += 5ms * Int(key.gap)
+    is_too_soon = seen.any(((switch, at, was_press)) => {
+      switch == key.switch and now - at < if was_press { hold } else { min(200ms, hold) }
+    })
+
+    expect filter.is_new_press(key.switch, now) == not is_too_soon
+    seen.push((key.switch, now, not is_too_soon))
+  }
+}
