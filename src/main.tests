@@ -274,6 +274,17 @@ test "a switch that's held writes nothing more, and the highlight waits for it" 
   })
 }
 
+test "a switch that's held through a stall writes nothing" with scenarios {
+  with_machine(() => {
+    var writer = Writer.start()
+    writer.press_at("A")
+    for _ in 0..10 { writer.press(" ") }
+    main_host().pause(350ms)
+    for _ in 0..10 { writer.press(" ") }
+    expect writer.highlight() == ["A"] and writer.sees("· empty")
+  })
+}
+
 test "presses made while the machine stalls can't choose what wasn't shown" with scenarios {
   with_machine(() => {
     var writer = Writer.start(each("notes", "notes --hold 0s"))
