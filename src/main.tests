@@ -285,6 +285,33 @@ test "a switch that's held through a stall writes nothing" with scenarios {
   })
 }
 
+// These are in milliseconds.
+type RepeatDelay = Int where 250 <= it <= 660
+type StallTime = Int where 1 <= it <= 2500
+
+test "a held switch counts once, whenever the machine stalls" (
+  delay: RepeatDelay,
+  start: StallTime,
+  length: StallTime,
+) with scenarios {
+  with_machine(() => {
+    var writer = Writer.start()
+    writer.process.type_text(" ")
+    for ms in 0..max(start + length, delay) + 300 by 10 {
+      if start <= ms < start + 10 { main_host().pause(1ms * length) }
+      if ms >= delay and (ms - delay) % 40 < 10 { writer.process.type_text(" ") }
+      _ = tasks.sleep(10ms)
+    }
+
+    writer.wait(300ms)
+    expect writer.highlight() == ["Space"] and writer.sees("· empty")
+
+    // Once it's been let go, it counts again.
+    writer.press(" ")
+    expect writer.sees("│  ▏")
+  })
+}
+
 test "presses made while the machine stalls can't choose what wasn't shown" with scenarios {
   with_machine(() => {
     var writer = Writer.start(each("notes", "notes --hold 0s"))
