@@ -32,6 +32,7 @@
 - Only one copy of the program runs in a folder at a time.
 - A file that isn't UTF-8 is named on the screen and not learned from. If it's the day's own note, it isn't opened.
 - The highlight waits while a switch is held, and after a press its first stop is longer by the hold time.
+- Each switch has its own hold. If a stall begins while a switch is being ignored, it's ignored until up to 120 ms after the stall, since it may still be held.
 - Every change is kept at once in DATE.draft, and comes back when that day is next opened. The note's own file changes only when it's saved. Saving a draft that came back keeps the file that it replaces as a .bak.
 - If even the draft can't be written when the program ends, the note is printed.
 - The pace goes from 0.2 to 10 seconds a step, and is kept in the folder's file `pace`, in milliseconds.

@@ -27,6 +27,8 @@ pub fn Controls.handle_events(edit self, edit desk: Desk) {
 
   if ui.is_pressed(@keys.choose.key, mods: @keys.choose.mods) { @press(edit desk, :choose) }
   if ui.is_pressed(@keys.back.key, mods: @keys.back.mods) { @press(edit desk, :back) }
+  @watch_hold(:choose)
+  @watch_hold(:back)
   @keep_time(edit desk.app)
 }
 
@@ -40,6 +42,11 @@ fn Controls.press(edit self, edit desk: Desk, switch: Switch) {
   is_trusted = @timing.on_key(now)
   if is_new and is_trusted { desk.press(switch) }
   if desk.has_quit { ui.quit() }
+}
+
+fn Controls.watch_hold(edit self, switch: Switch) {
+  timer = @filter.timer(switch) else return
+  if ui.after(timer.name, timer.length) { @filter.on_timer(switch, ui.elapsed()) }
 }
 
 fn Controls.keep_time(edit self, edit state: App) {

@@ -10,6 +10,9 @@ const time_to_draw = 1ms
 const moment = 20ms
 const longest_catch_up = 120ms
 
+// How long to allow for reading the keys that waited, after a timer that was this late.
+pub fn catch_up(lateness: Duration) -> Duration { min(moment + lateness, longest_catch_up) }
+
 // A stop of the highlight is three waits: for the drawing, for the writer, and a last moment. A
 // wait that overruns by more than its `slack` has stalled. A press has more, as it writes the
 // draft. `timers_left` is the most that can fire until the next step.
@@ -75,20 +78,20 @@ pub fn Timing.on_timer(edit self, now: Duration, chosen: Pace) -> Bool {
   }
 
   has_stalled = @has_stalled(now)
-  catch_up = min(moment + @lateness(now), longest_catch_up)
+  time_to_read = catch_up(@lateness(now))
   match @wait {
-    :drawing_step | :drawing_press if has_stalled => @start(:unsure, now, catch_up)
+    :drawing_step | :drawing_press if has_stalled => @start(:unsure, now, time_to_read)
     :drawing_step | :drawing_press | :unsure => {
       // A switch doesn't count during the hold, so the first choice gets that much longer.
       stop = Duration.from_ms(chosen) + if @is_after_key { @hold } else { 0s }
       @start(:showing, now, stop - time_to_draw - moment)
     }
-    :showing | :last_moment if has_stalled => @start(:catching_up, now, catch_up)
+    :showing | :last_moment if has_stalled => @start(:catching_up, now, time_to_read)
     :showing => @start(:last_moment, now, moment)
     // It catches up only once, or on a machine that's always late it would never step.
     :last_moment | :catching_up => {
       if has_stalled {
-        @start(:unsure, now, catch_up)
+        @start(:unsure, now, time_to_read)
       } else {
         @start(:drawing_step, now, time_to_draw)
       }
