@@ -43,3 +43,9 @@ test "on a machine that's always late it still steps, and trusts no key that's w
   var timing = Timing.new(0s)
   expect not timing.on_key(timing.next_step(each(3ms, 50ms, 5s)))
 }
+
+test "a key that's pressed while a step takes 15 ms to draw doesn't get the new row" {
+  var timing = Timing.new(700ms)
+  drawn = timing.next_step() + 15ms
+  expect not timing.on_timer(drawn, 1000) and not timing.on_key(drawn)
+}
