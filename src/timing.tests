@@ -49,3 +49,18 @@ test "a key that's pressed while a step takes 15 ms to draw doesn't get the new 
   drawn = timing.next_step() + 15ms
   expect not timing.on_timer(drawn, 1000) and not timing.on_key(drawn)
 }
+
+type SlowFrameMs = Int where 4 <= it <= 1000
+
+test "however long a step takes to draw, past 3 ms, a key that waited is ignored" (
+  ms: SlowFrameMs,
+) {
+  var timing = Timing.new(700ms)
+  drawn = timing.next_step() + 1ms * ms
+  if each(false, true) { expect not timing.on_timer(drawn, 1000) }
+  expect not timing.on_key(drawn)
+
+  // Keys count again before anyone could react to the new highlight.
+  ready = drawn + timing.length
+  expect timing.length <= 120ms and not timing.on_timer(ready, 1000) and timing.on_key(ready)
+}
