@@ -17,7 +17,7 @@ pub fn catch_up(lateness: Duration) -> Duration { min(moment + lateness, longest
 // wait that overruns by more than its `slack` has stalled. A press has more, as it writes the
 // draft. `timers_left` is the most that can fire until the next step.
 table Wait      | slack: Duration | timers_left: Int {
-  drawing_step  | 20ms            | 5
+  drawing_step  | 2ms             | 5
   drawing_press | 200ms           | 5
   showing       | 20ms            | 3
   last_moment   | 2ms             | 2
