@@ -19,6 +19,10 @@ test "sentences and lines start with a capital" {
   expect note.text() == "Tea at 8 a.m please. No milk\nLunch"
 }
 
+test "a sentence in brackets starts with a capital" {
+  expect after("Tea. (", [:write('n')]) == "Tea. (N|"
+}
+
 test "the case can be flipped for one letter, either way" {
   expect after("Call ", [:flip_case, :write('j'), :write('o')]) == "Call Jo|"
   expect after("e.g. ", [:flip_case, :write('t')]) == "e.g. t|"
