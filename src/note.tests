@@ -23,6 +23,19 @@ test "a sentence in brackets starts with a capital" {
   expect after("Tea. (", [:write('n')]) == "Tea. (N|"
 }
 
+test "whatever signs open a sentence, letters and offers agree on its capital" (picks: List<u8>) {
+  signs = " (-'+/%,:)".char_list()
+  (start, is_new) = each(("", true), ("Tea. ", true), ("Tea\n", true), ("Tea, ", false))
+  var note = Note.new(start + words.text_of(picks.map(pick => signs[pick % signs.size])))
+  is_flipped = each(false, true)
+  if is_flipped { _ = note.apply(:flip_case) }
+
+  wanted = if is_new != is_flipped { "N" } else { "n" }
+  expect note.in_case("n") == wanted
+  note.write("n")
+  expect note.text().ends_with(wanted)
+}
+
 test "the case can be flipped for one letter, either way" {
   expect after("Call ", [:flip_case, :write('j'), :write('o')]) == "Call Jo|"
   expect after("e.g. ", [:flip_case, :write('t')]) == "e.g. t|"
