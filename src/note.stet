@@ -57,7 +57,7 @@ pub fn Note.presses_saved(self) -> Int {
 // Returns whether the next letter would be a capital.
 pub fn Note.is_capital_next(self) -> Bool {
   before = @before_cursor()
-  is_due = words.starts_sentence(before) and (before.last() else ' ').is_space()
+  is_due = words.starts_sentence(before) and not words.touches_stop(before)
   is_due != @flips_case
 }
 

@@ -21,6 +21,7 @@ test "sentences and lines start with a capital" {
 
 test "a sentence in brackets starts with a capital" {
   expect after("Tea. (", [:write('n')]) == "Tea. (N|"
+  expect after("8 a.m.-", [:write('n')]) == "8 a.m.-n|"
 }
 
 test "whatever signs open a sentence, letters and offers agree on its capital" (picks: List<u8>) {

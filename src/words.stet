@@ -61,6 +61,12 @@ pub fn starts_sentence(text: [Char]) -> Bool {
   is_sentence_end(last)
 }
 
+// Returns whether no space has come since the last stop, as in the middle of a.m.
+pub fn touches_stop(text: [Char]) -> Bool {
+  last = text.last_where(char => char.is_space() or is_sentence_end(char)) else return false
+  not last.is_space()
+}
+
 pub fn has_sentence_end(gap: [Char]) -> Bool { gap.any(char => is_sentence_end(char)) }
 
 // Returns whether this is written straight after a word, with no space between them.
