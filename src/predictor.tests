@@ -34,6 +34,11 @@ test "this note's words count once they're finished" {
 
 test "a dose is offered whole" { expect offers(["Give 2.5 ml"], "Give ")[0] == "2.5" }
 
+test "a fraction or a separate accent in an old note isn't cut off its word" {
+  word = each("1½", "Rene\u{301}e")
+  expect offers(["Give {word} tea"], "Give ")[0] == word
+}
+
 test "a word is offered as it's usually spelled" {
   expect offers(["Ask Maria. Ask Maria. Ask maria."], "m") == ["Maria"]
   expect offers(["GP first. I go. Then rest."], "So ") == ["first", "go", "GP", "I", "rest"]
