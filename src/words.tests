@@ -15,6 +15,16 @@ test "doses, times and contractions are single words" {
   expect words_in("").is_empty() and words_in(" -- ").is_empty()
 }
 
+test "no number, and no letter in either of its Unicode forms, breaks a word" {
+  for code in 0..0x20000 {
+    char = Char.of(u32(code)) else continue
+    if unicode.category(char).label[0] is not 'L' | 'N' { continue }
+    for word in ["a{char}", unicode.nfd("a{char}")] { expect words_in(word) == [word] }
+  }
+}
+
+test "a picture isn't a word" { expect words_in("❤\u{fe0f} 👍").is_empty() }
+
 test "a word is unfinished until something ends it" {
   expect unfinished("cold wa") == "wa"
   expect unfinished("don'") == "don'" and unfinished("at 8:") == "8:"
