@@ -16,7 +16,7 @@
 6. A saved note is my text, with a true count of the presses that prediction saved.
 
 ## Other rules
-- A word is letters and digits. An apostrophe or a hyphen inside it belongs to it, and so does . , : or / between digits, so 2.5 and 8:30 are one word each.
+- A word is letters with their accents, and digits and other numbers such as ½. An apostrophe or a hyphen inside it belongs to it, and so does . , : or / between digits, so 2.5 and 8:30 are one word each.
 - A sentence ends at . ? ! or the end of a line.
 - The first letter of a sentence is a capital. Capital, or Small, flips the case of the next letter only.
 - Undo takes back one choice that changed the note, the cursor or the case. It goes back as far as when the note was opened.

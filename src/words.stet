@@ -78,7 +78,14 @@ pub fn text_of(chars: [Char]) -> Text {
   text
 }
 
-fn is_word_char(char: Char) -> Bool { unicode.is_letter(char) or char.is_digit() }
+// A note from another editor may have a ½, or an accent that's stored after its letter.
+fn is_word_char(char: Char) -> Bool {
+  match unicode.category(char) {
+    :decimal_number | :letter_number | :other_number => true
+    :nonspacing_mark | :spacing_mark => not unicode.is_default_ignorable(char)
+    else => unicode.is_letter(char)
+  }
+}
 
 fn is_sentence_end(char: Char) -> Bool { char is '.' | '?' | '!' | '\n' }
 
