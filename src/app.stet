@@ -89,6 +89,15 @@ pub fn App.press(edit self, switch: Switch) -> Request? {
       }
   }
 
+  // With no choice, only the back switch at rest changes the pace, and that slows it.
+  claim is_choice
+    or @pace
+      == if switch is :back and old @scanner.highlight is :resting {
+        pace.slower(old @pace) else old @pace
+      } else {
+        old @pace
+      }
+
   // Where the highlight goes next.
   claim match (switch, old @scanner.highlight) {
     (:back, :row(_)) => @scanner.highlight == :row(0) and @page == :letters
