@@ -6,6 +6,9 @@
 - Should a prediction that didn't help count against the presses saved, as when it's erased, or the word was already spelled and a full stop follows? Here it counts as nothing, so the count is never negative.
 - Should the back switch also undo? Here it never changes the note, so a stray press of it costs nothing. Undo is on the board.
 - When an assistant changes a note that's open and already saved, whose version should the assistants read once he leaves it? Here theirs stays, since it's the later one, and his goes in a .bak. Choosing Save puts his back.
+- Should a press that comes just after a step get the highlight before it? Here it gets the new one, or is ignored if the step was slow to draw. A grace of 100 ms or so would forgive a late press and a lagging terminal, but would be half a stop at the fastest pace.
+- Should prediction keep out of a number that's being written? Here "2." ends a sentence until a digit is spelled after it, so choosing the offer 5 there gives "2. 5". A predicted 1 and then /2 gives "1 /2", and a predicted Give and then .5 gives "Give.5". Joining them instead would turn "Room 2. 5 tablets" into a wrong dose.
+- Should a word that's chosen in the middle of another replace all of it? Here it replaces only what's before the cursor, so Bath after the Ba of Baclofen gives "Bath clofen".
 
 ## Rules that must always hold
 1. I can do everything with my two switches, including saving and undoing.
@@ -18,11 +21,11 @@
 ## Other rules
 - A word is letters with their accents, and digits and other numbers such as ½. An apostrophe or a hyphen inside it belongs to it, and so does . , : or / between digits, so 2.5 and 8:30 are one word each.
 - A sentence ends at . ? ! or the end of a line.
-- The first letter of a sentence is a capital. Capital, or Small, flips the case of the next letter only.
+- The first letter of a sentence is a capital. Capital, or Small, flips the case of the next letter only, and any other edit or move cancels it. A letter with no space since the last stop stays small, as in a.m.
 - Undo takes back one choice that changed the note, the cursor or the case. It goes back as far as when the note was opened.
 - A day that was left unsaved teaches the predictor from its draft, in place of its file. A file whose name begins with a dot teaches nothing.
 - Word pairs don't cross the end of a sentence. At the start of one, words are ranked by how often they've started a sentence.
-- Ties in the ranking go to the word that's used more anywhere, and then by the alphabet. Case makes no difference to a count, and a word is offered as it's most often spelled.
+- Ties in the ranking go to the word that's used more anywhere, and then by the alphabet. Case makes no difference to a count, and a word is offered as it's most often spelled. The capital that starts a sentence isn't counted as spelling, so a name that's only been seen there is offered small.
 - A predicted word comes with a space. Closing punctuation, an apostrophe or a new line takes the place of that space.
 - A prediction saves two presses for each character that it adds, less the two that chose it. Presses for Capital or Numbers aren't counted. Erasing any of those characters takes its saving back. Presses for corrections aren't counted, and nor is a prediction that has no character left in the note.
 - Once a note is opened again, its earlier count stands, even if those words are erased.
