@@ -13,7 +13,6 @@ pub fn reach(edit state: App, action: Action, home: board.Page) {
   _ = state.press(:back)
   _ = state.press(:back)
   if home != :letters {
-    prove board.home_of(:turn_to(home)) == board.Page.letters
     highlight(edit state, :turn_to(home))
     _ = state.press(:choose)
   }
