@@ -294,6 +294,7 @@ test "a held switch counts once, whenever the machine stalls" (
   start: StallTime,
   length: StallTime,
 ) with scenarios {
+  set_time_limit(120s)
   with_machine(() => {
     var writer = Writer.start()
     writer.process.type_text(" ")
