@@ -1,14 +1,7 @@
 # Notes
 
 ## Open questions
-- Does the note that's being written count as an "earlier note"? Here its finished words count at once, since the spec speaks of choices that teach.
-- Should the count of saved presses be in the file that the assistants read? Here it's that file's last line.
-- Should a prediction that didn't help count against the presses saved, as when it's erased, or the word was already spelled and a full stop follows? Here it counts as nothing, so the count is never negative.
-- Should the back switch also undo? Here it never changes the note, so a stray press of it costs nothing. Undo is on the board.
-- When an assistant changes a note that's open and already saved, whose version should the assistants read once he leaves it? Here theirs stays, since it's the later one, and his goes in a .bak. Choosing Save puts his back.
-- Should a press that comes just after a step get the highlight before it? Here it gets the new one, or is ignored if the step was slow to draw. A grace of 100 ms or so would forgive a late press and a lagging terminal, but would be half a stop at the fastest pace.
-- Should prediction keep out of a number that's being written? Here "2." ends a sentence until a digit is spelled after it, so choosing the offer 5 there gives "2. 5". A predicted 1 and then /2 gives "1 /2", and a predicted Give and then .5 gives "Give.5". Joining them instead would turn "Room 2. 5 tablets" into a wrong dose.
-- Should a word that's chosen in the middle of another replace all of it? Here it replaces only what's before the cursor, so Bath after the Ba of Baclofen gives "Bath clofen".
+None.
 
 ## Rules that must always hold
 1. I can do everything with my two switches, including saving and undoing.
@@ -23,14 +16,18 @@
 - A sentence ends at . ? ! or the end of a line.
 - The first letter of a sentence is a capital. Capital, or Small, flips the case of the next letter only, and any other edit or move cancels it. A letter with no space since the last stop stays small, as in a.m.
 - Undo takes back one choice that changed the note, the cursor or the case. It goes back as far as when the note was opened.
+- The back switch never undoes, so a stray press of it costs nothing.
+- The open note's finished words teach the predictor at once.
 - A day that was left unsaved teaches the predictor from its draft, in place of its file. A file whose name begins with a dot teaches nothing.
 - Word pairs don't cross the end of a sentence. At the start of one, words are ranked by how often they've started a sentence.
 - Ties in the ranking go to the word that's used more anywhere, and then by the alphabet. Case makes no difference to a count, and a word is offered as it's most often spelled. The capital that starts a sentence isn't counted as spelling, so a name that's only been seen there is offered small.
 - A predicted word comes with a space. Closing punctuation, an apostrophe or a new line takes the place of that space.
+- A word that's chosen in mid-word replaces only what's before the cursor, since that's how he puts one word in front of another.
+- The count is the last line of the note's file. A prediction that didn't help counts as nothing, so the count is never negative.
 - A prediction saves two presses for each character that it adds, less the two that chose it. Presses for Capital or Numbers aren't counted. Erasing any of those characters takes its saving back. Presses for corrections aren't counted, and nor is a prediction that has no character left in the note.
 - Once a note is opened again, its earlier count stands, even if those words are erased.
 - If someone else changed a note's file while it was open, saving keeps their version as DATE.1.bak, DATE.2.bak and so on.
-- If they changed it and he has no unsaved changes, quitting or turning the day leaves their version in place, and keeps his as a .bak. If they removed or emptied it, it's written again. Until then the title still says "saved", and Ctrl-C makes no such check.
+- If they changed it and he has no unsaved changes, quitting or turning the day leaves their version in place, since it's the later one, and keeps his as a .bak. If they removed or emptied it, it's written again. Until then the title still says "saved", and Ctrl-C makes no such check.
 - If a save fails, the program says so and doesn't quit.
 - Only one copy of the program runs in a folder at a time.
 - A file that isn't UTF-8 is named on the screen and not learned from. If it's the day's own note, it isn't opened.
@@ -41,4 +38,5 @@
 - The pace goes from 0.2 to 10 seconds a step, and is kept in the folder's file `pace`, in milliseconds.
 - Turning to another day saves the open note first, and stays on it if that fails. A note stays open past midnight.
 - On a small screen, a line of the note and the whole board always show. A notice takes the row of the pace and the count if it needs it, and one that still doesn't fit is shown in parts, five seconds each. The date is shortened, and the longest offers are cut and are named in the bottom line.
+- There's no grace after a step: a press gets the new highlight, or is ignored if the step was slow to draw. The limits that README.md gives on late presses and on a second stall are accepted, since he must never be locked out.
 - If the program stalls past the end of a step, the first press made meanwhile gets what was on the screen, and any others are ignored. If it stalled just as the screen changed, the first is ignored too, and the highlight gets a whole stop again. Keys count again within about 120 ms. They're also ignored for that long after the press that ends a rest.
