@@ -181,3 +181,41 @@ test "after any erasing, the count is for the writing that's left" (strokes: Lis
     expect state.note.presses_saved() == 2 * written.size - 2 * Set.of(written).size
   }
 }
+
+fn app_with_doses(text: Str) -> App {
+  var counts = Counts.new()
+  counts.learn("Give 2.5 ml.\n5 drops.\nWait 10 minutes.\nTake 1 tablet.".char_list())
+  App.new(Note.new(text), counts)
+}
+
+fn App.offers(self) -> List<Text> {
+  @choices().filter_map(action => {
+    if action is :change(:complete(word)) { some(copy word) } else { none }
+  })
+}
+
+// Turns to the numbers for a character that the letters' page hasn't.
+fn App.spell(edit self, text: Str) {
+  for char in text.chars {
+    if not @choices().has(:change(:write(char))) { _ = @pick(:turn_to(:numbers)) }
+    _ = @pick(:change(:write(char)))
+  }
+}
+
+fn App.text_and_count(self) -> (Text, Int) { (@note.text(), @note.presses_saved()) }
+
+test "after a dose's point, the only offer completes the dose" {
+  var state = app_with_doses("Give 2.")
+  expect state.offers() == ["2.5"]
+  _ = state.pick(:change(:complete("2.5")))
+  expect state.text_and_count() == ("Give 2.5 ", 2)
+  _ = state.pick(:undo)
+  expect state.text_and_count() == ("Give 2.", 0) and state.offers() == ["2.5"]
+}
+
+test "a number that matches no word has no offers until it's ended" {
+  expect app_with_doses(each("Give 7.", "Give 2,")).offers().is_empty()
+  var state = app_with_doses("Give 7.")
+  state.spell(each(" ", "\n"))
+  expect state.offers() == ["Give", "5", "Take", "Wait", "1"]
+}
