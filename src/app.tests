@@ -219,3 +219,28 @@ test "a number that matches no word has no offers until it's ended" {
   state.spell(each(" ", "\n"))
   expect state.offers() == ["Give", "5", "Take", "Wait", "1"]
 }
+
+// Digits with signs among them, such as 12.1-2. With so few digits, numbers often begin alike.
+fn number_from(picks: [u8]) -> Text {
+  signs = ["", ".", ",", ":", "/", "-"]
+  "1" + picks.first_items(3).map(pick => "{signs[pick % 6]}{1 + pick / 6 % 2}").join("")
+}
+
+test "however much of a number is written, every offer carries it on to a known one" (
+  first: List<u8>,
+  others: List<List<u8>>,
+) {
+  number = number_from(first)
+  known = [number] + others.first_items(6).map(picks => number_from(picks))
+  start = "{known.join(" ml. ")} drops. {each("", "Give ", "Give (")}"
+  for size in 1..=number.size {
+    state = new_app(start + number[..size])
+    expect not state.offers().is_empty()
+    for offer in state.offers() {
+      expect known.has(offer) and offer.starts_with(number[..size])
+      var tried = copy state
+      _ = tried.pick(:change(:complete(offer)))
+      expect tried.note.text() == "{start}{offer} "
+    }
+  }
+}

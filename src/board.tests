@@ -15,6 +15,10 @@ table Word   | text: Str | key: Str | says_spelling: Bool {
   two        | "2"       | "2"      | false
   dose       | "2.5"     | "2.5"    | false
   time       | "2:30"    | "2:30"   | false
+  thousands  | "2,000"   | "2,000"  | false
+  fraction   | "2/3"     | "2/3"    | false
+  range      | "2-2.5"   | "2-2.5"  | false
+  room       | "T2.1"    | "t2.1"   | false
 }
 
 table Gap  | text: Str | ends_sentence: Bool {
@@ -120,16 +124,8 @@ test "inside a word, the offers match a plain count that leaves it out" (
   _ = used.remove(before.size)
   for size in 1..=current.word.text.char_count() {
     typed = first_chars(current.word.key, size)
-
-    // Until its next digit is written, the point of a dose is taken for a full stop.
-    is_stop = typed == "2."
-    wanted = if is_stop {
-      plain_ranking(used, none, "")
-    } else {
-      plain_ranking(used, previous_key(before), typed)
-    }
-
-    has_capital = is_stop or current.word.text[0] is 'A'..='Z'
+    wanted = plain_ranking(used, previous_key(before), typed)
+    has_capital = current.word.text[0] is 'A'..='Z'
 
     found = offers([written(other)], written(tokens), written(before).char_count() + size)
     expect found.size == wanted.size

@@ -49,6 +49,15 @@ fn is_in_word(text: [Char], at: Size) -> Bool {
 pub fn unfinished_start(text: [Char]) -> Size {
   claim result <= text.size
 
+  // No sign that can be part of a number cuts off what's been typed of it.
+  claim if text.size >= 2
+      and text[text.size - 2].is_digit()
+      and text[text.size - 1] is '.' | ',' | ':' | '/' | '-' {
+    result < text.size - 1
+      and (result == 0 or not is_in_word(text, result - 1))
+      and every at in result..text.size - 1 { is_in_word(text, at) }
+  }
+
   last = spans(text).last() else return text.size
   is_open = last.end == text.size
     or (last.end == text.size - 1 and is_joiner_after(text[last.end - 1], text[last.end]))
