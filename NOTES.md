@@ -10,10 +10,12 @@ None.
 4. Undo puts back exactly what I had, and a choice that I undo teaches the predictor nothing.
 5. What I've written is never lost, and is never called saved when it isn't.
 6. A saved note is my text, with a true count of the presses that prediction saved.
+7. An offer never splits the number that I'm writing.
 
 ## Other rules
 - A word is letters with their accents, and digits and other numbers such as ½. An apostrophe or a hyphen inside it belongs to it, and so does . , : or / between digits, so 2.5 and 8:30 are one word each.
-- A sentence ends at . ? ! or the end of a line.
+- Straight after a digit and one of . , : / -, the number is still being written. The only offers are known words that begin with all of it, sign included, ranked after the word before it. If none matches, nothing is offered.
+- Otherwise a sentence ends at . ? ! or the end of a line.
 - The first letter of a sentence is a capital. Capital, or Small, flips the case of the next letter only, and any other edit or move cancels it. A letter with no space since the last stop stays small, as in a.m.
 - Undo takes back one choice that changed the note, the cursor or the case. It goes back as far as when the note was opened.
 - The back switch never undoes, so a stray press of it costs nothing.

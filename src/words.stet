@@ -44,8 +44,7 @@ fn is_in_word(text: [Char], at: Size) -> Bool {
 }
 
 // Returns where the word that's being typed at the end of `text` starts, or the end if there's
-// none. A word may be waiting for its second half, as in "don'" and "8:", but a full stop or a
-// comma is taken to end it.
+// none. A word may be waiting for its second half, as in "don'", "8:" and "2.".
 pub fn unfinished_start(text: [Char]) -> Size {
   claim result <= text.size
 
@@ -102,10 +101,13 @@ fn is_sentence_end(char: Char) -> Bool { char is '.' | '?' | '!' | '\n' }
 fn joins(text: [Char], at: Size) -> Bool {
   if at == 0 or at + 1 >= text.size { return false }
   (before, char, after) = (text[at - 1], text[at], text[at + 1])
-  if char is '.' | ',' | ':' | '/' { return before.is_digit() and after.is_digit() }
-  is_joiner_after(before, char) and is_word_char(after)
+  is_joiner_after(before, char)
+    and if joins_digits(char) { after.is_digit() } else { is_word_char(after) }
 }
 
 fn is_joiner_after(before: Char, char: Char) -> Bool {
-  (char is '\'' | '’' | '-' and is_word_char(before)) or (char is ':' | '/' and before.is_digit())
+  if joins_digits(char) { return before.is_digit() }
+  char is '\'' | '’' | '-' and is_word_char(before)
 }
+
+fn joins_digits(char: Char) -> Bool { char is '.' | ',' | ':' | '/' }

@@ -28,7 +28,8 @@ test "a picture isn't a word" { expect words_in("❤\u{fe0f} 👍").is_empty() }
 test "a word is unfinished until something ends it" {
   expect unfinished("cold wa") == "wa"
   expect unfinished("don'") == "don'" and unfinished("at 8:") == "8:"
-  expect unfinished(each("", "cold ", "cold.", "at 8,", "note:", "a -")) == ""
+  expect unfinished("at 8,") == "8," and unfinished("Give 2.") == "2."
+  expect unfinished(each("", "cold ", "cold.", "at 8, ", "at 8..", "note:", "a -")) == ""
 }
 
 test "a sentence starts after a full stop or on a new line" {
