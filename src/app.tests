@@ -244,3 +244,27 @@ test "however much of a number is written, every offer carries it on to a known 
     }
   }
 }
+
+test "a fraction carries on from a predicted number" {
+  var state = app_with_doses("Take ")
+  _ = state.pick(:change(:complete("1")))
+  state.spell("/2")
+  expect state.text_and_count() == ("Take 1/2", 0)
+}
+
+test "a range carries on from a predicted number, and undo puts its space back" {
+  var state = app_with_doses("Wait ")
+  _ = state.pick(:change(:complete("10")))
+  state.spell("-15")
+  expect state.text_and_count() == ("Wait 10-15", 2)
+  for _ in 0..3 { _ = state.pick(:undo) }
+  expect state.text_and_count() == ("Wait 10 ", 4)
+}
+
+test "a dash leaves the space after any other word, and one that wasn't predicted" {
+  var predicted = app_with_doses(""), opened = app_with_doses("Wait 10 ")
+  _ = predicted.pick(:change(:complete("Give")))
+  predicted.spell("-")
+  opened.spell("-")
+  expect predicted.note.text() == "Give -" and opened.note.text() == "Wait 10 -"
+}
