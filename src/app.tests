@@ -268,3 +268,16 @@ test "a dash leaves the space after any other word, and one that wasn't predicte
   opened.spell("-")
   expect predicted.note.text() == "Give -" and opened.note.text() == "Wait 10 -"
 }
+
+test "a number is whole if it's predicted up to any of its signs, and spelled from there" (
+  picks: List<u8>,
+) {
+  number = number_from(picks)
+  for size in 1..number.size {
+    if number[size].is_digit() { continue }
+    var state = new_app("{number[..size]} ml. Give ")
+    _ = state.pick(:change(:complete(number[..size])))
+    state.spell(number[size..])
+    expect state.note.text() == "{number[..size]} ml. Give {number}"
+  }
+}

@@ -102,6 +102,17 @@ pub fn Note.apply(edit self, wanted: Edit) -> Bool {
       }
   }
 
+  // No predicted space is left between a digit and a sign that can be part of its number. Any other
+  // space stays before a slash or a dash.
+  spec follows_number = old @cursor >= 2
+    and (old @marks)[old @cursor - 2].char.is_digit()
+    and (old @marks)[old @cursor - 1] is Mark { char: ' ', prediction: some(_) }
+  claim if wanted is :write('.' | ',' | ':' | '/' | '-') and follows_number {
+    @cursor == old @cursor
+  }
+
+  claim if wanted is :write('/' | '-') and not follows_number { @cursor == old @cursor + 1 }
+
   change = @change_for(wanted) else return false
   undoing = @make(change)
   @undoings.push(undoing)
