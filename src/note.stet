@@ -183,11 +183,14 @@ fn Note.change_for(self, wanted: Edit) -> Change? {
   }
 }
 
-// Punctuation takes the place of the space that came with a predicted word.
+// Punctuation takes the place of the space that came with a predicted word. A slash or a dash does
+// so only after a digit, where it carries the number on.
 fn Note.writing(self, char: Char) -> Change {
   follows_predicted_space =
     @marks[..@cursor].last() is some(Mark { char: ' ', prediction: some(_) })
-  takes_its_place = follows_predicted_space and (words.is_closing(char) or char is '\n' | '\'')
+  carries_number_on = char is '/' | '-' and @cursor >= 2 and @marks[@cursor - 2].char.is_digit()
+  takes_its_place =
+    follows_predicted_space and (words.is_closing(char) or char is '\n' | '\'' or carries_number_on)
   written = if @is_capital_next() { unicode.upper_char(char) } else { char }
   @replacing(if takes_its_place { @cursor - 1 } else { @cursor }, [Mark { char: written }])
 }
