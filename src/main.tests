@@ -158,6 +158,28 @@ test "quitting asks first and saves, and the note carries on next time" with sce
   })
 }
 
+const padded_note = "Tea.\n\nPresses saved by prediction: 20 \t\n"
+
+test "a count that has blanks after it is still the note's count" with scenarios {
+  with_machine(() => {
+    write_file(note_path(), padded_note)
+    var writer = Writer.start()
+    expect writer.sees("Tea.▏") and writer.sees("20 presses saved") and not writer.sees("Presses")
+    writer.pick(["Save"])
+    expect read_file(note_path()) == "Tea.\n\nPresses saved by prediction: 20\n"
+  })
+}
+
+test "a count that has blanks after it teaches no words" with scenarios {
+  with_machine(files: [("notes/monday.txt", padded_note)], () => {
+    var writer = Writer.start()
+    writer.pick(["P"])
+
+    // With no offers, the scan starts at the letters.
+    expect writer.sees("P▏") and writer.highlight()[0] == "Space"
+  })
+}
+
 test "a word that's saved and then undone isn't predicted the next day" with scenarios {
   with_machine(() => {
     var writer = Writer.start()
