@@ -33,3 +33,19 @@ test "whatever file is opened, it reads the same once it's saved" (parts: List<T
   opened = decode(parts.join(each("\r", "\r\n", "\u{feff}", "\nPresses saved by prediction: 4\n")))
   expect decode(opened.encode()) == opened
 }
+
+test "spaces and tabs after the count make no difference" (
+  lines: List<Text>,
+  presses_saved: Size,
+  are_tabs: List<Bool>,
+) {
+  contents = Contents { text: lines.join("\n").replace("\r", ""), presses_saved }
+  padding = are_tabs.map(is_tab => if is_tab { "\t" } else { " " }).join("")
+  padded = "{contents.encode().trim_suffix("\n")}{padding}"
+  expect decode(padded + each("", "\n", "\r\n")) == contents
+  expect decode("{padded}\nDone. Jo\n")
+    == Contents { ..contents, text: "{contents.text}\nDone. Jo" }
+
+  // With more after them, the line is someone's writing.
+  expect decode("{padded} ml").text.ends_with("{presses_saved}{padding} ml")
+}
