@@ -25,7 +25,7 @@ None.
 - Ties in the ranking go to the word that's used more anywhere, and then by the alphabet. Case makes no difference to a count, and a word is offered as it's most often spelled. The capital that starts a sentence isn't counted as spelling, so a name that's only been seen there is offered small.
 - A predicted word comes with a space. Closing punctuation, an apostrophe or a new line takes the place of that space, and so does / or - if there's a digit just before it.
 - A word that's chosen in mid-word replaces only what's before the cursor, since that's how he puts one word in front of another.
-- The count is the last line of the note's file. A prediction that didn't help counts as nothing, so the count is never negative.
+- The count is the last line of the note's file, and spaces and tabs after its number make no difference. A prediction that didn't help counts as nothing, so the count is never negative.
 - A prediction saves two presses for each character that it adds, less the two that chose it. Presses for Capital or Numbers aren't counted. Erasing any of those characters takes its saving back. Presses for corrections aren't counted, and nor is a prediction that has no character left in the note.
 - Once a note is opened again, its earlier count stands, even if those words are erased.
 - If someone else changed a note's file while it was open, saving keeps their version as DATE.1.bak, DATE.2.bak and so on.

@@ -2,6 +2,7 @@
 
 const count_label = "Presses saved by prediction: "
 const byte_order_mark = "\u{feff}"
+const blanks = ascii_set(" \t")
 
 pub data Contents { text: Text = "", presses_saved: Int = 0 }
 
@@ -13,8 +14,8 @@ pub fn Contents.encode(self) -> Text {
   "{mark}{@text}\n\n{count_label}{@presses_saved}\n"
 }
 
-// Any text is a note. Another editor may have changed its line ends, written below the count, or
-// left the count out.
+// Any text is a note. Another editor may have changed its line ends, left blanks after the count,
+// written below it, or left it out.
 pub fn decode(file: Str) -> Contents {
   claim every contents: Contents {
     if spells(file.trim_prefix(byte_order_mark), contents) { result == contents }
@@ -93,7 +94,7 @@ fn count_in(line: Str) -> Size? {
   }
 
   digits = try line.strip_prefix(count_label)
-  Size.of(try digits.parse_digits(10))
+  Size.of(try digits.trim_end_chars(blanks).parse_digits(10))
 }
 
 fn without_last_blank(lines: [Str]) -> [Str] {
