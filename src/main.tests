@@ -372,6 +372,32 @@ test "the switches can send other keys, and no others do anything" with scenario
   })
 }
 
+// Returns the message that refuses these options. The screen mustn't have opened.
+fn refusal(options: Str) -> Text {
+  writer = Writer.start("notes {options}")
+  expect writer.process.exit_code() == 2
+  output = writer.process.terminal_output()
+  expect not output.contains("\x1b")
+  output
+}
+
+test "a key that's sent as another is refused, with the name to use" with scenarios {
+  with_machine(() => {
+    (options, given, instead) =
+      each(("--choose ctrl+i", "ctrl+i", "tab"), ("--choose 1 --back ctrl+m", "ctrl+m", "enter"))
+    message = refusal(options)
+    expect message.contains(given) and message.contains("use {instead}")
+  })
+}
+
+test "the Tab key can be a switch" with scenarios {
+  with_machine(() => {
+    var writer = Writer.start("notes --choose tab")
+    writer.press("\t")
+    expect writer.highlight() == ["Space"]
+  })
+}
+
 test "unsaved writing comes back however the program ends, and isn't in the note" with scenarios {
   with_machine(() => {
     write_file(note_path(), "Tea")
