@@ -390,12 +390,76 @@ test "a key that's sent as another is refused, with the name to use" with scenar
   })
 }
 
-test "the Tab key can be a switch" with scenarios {
+// Returns whether these bytes, typed in turn, choose the top row and then leave it.
+fn Writer.has_both_switches(edit self, choose: [u8], back: [u8]) -> Bool {
+  @process.type_bytes(choose)
+  @wait(200ms)
+  has_chosen = @highlight() == ["Space"]
+  @process.type_bytes(back)
+  @wait(200ms)
+  has_chosen and @highlight().size > 1 and @sees("· empty")
+}
+
+test "the keys that a terminal can send are accepted, and work" with scenarios {
   with_machine(() => {
-    var writer = Writer.start("notes --choose tab")
-    writer.press("\t")
-    expect writer.highlight() == ["Space"]
+    (name, sent) = each(
+      ("tab", "\t"),
+      ("shift+tab", "\x1b[Z"),
+      ("esc", "\x1b"),
+      ("backspace", "\x7f"),
+      ("A", "A"),
+      ("é", "é"),
+      ("ctrl+c", "\x03"),
+      ("ctrl+h", "\x08"),
+      ("ctrl+j", "\n"),
+      ("ctrl+space", "\x00"),
+      ("alt+up", "\x1b[1;3A"),
+      ("shift+f3", "\x1b[1;2R"),
+      ("f12", "\x1b[24~"),
+    )
+    var writer = Writer.start("notes --choose {name}")
+    expect writer.has_both_switches(sent, "\r")
   })
+}
+
+fn key_names() -> List<Text> {
+  named =
+    "space enter tab backspace escape up down left right home end pageup pagedown insert delete"
+  named.words().map(name => Text(name))
+    + List.filled_by(94, at => "{Char(u8('!' + at))}")
+    + List.filled_by(37, number => "f{number}")
+    + ["é", "pgup"]
+}
+
+// Returns what the terminal sends when the key with this name is pressed.
+fn Writer.bytes_for(self, name: Str) -> List<u8> {
+  stroke = tui.Keystroke.read(name) else panic("{name} isn't a key")
+  @pane.encode_event(:key(stroke.key, stroke.mods), 0, 0)
+}
+
+test "any key's name is refused by name, or else both switches work" with scenarios {
+  set_time_limit(120s)
+  with_machine(() => {
+    mods = each("", "shift+", "ctrl+", "ctrl+shift+", "alt+", "alt+shift+", "ctrl+alt+", "super+")
+    is_back = each(false, true)
+    for key in key_names() {
+      name = mods + key
+      other = if key == "f9" { "f8" } else { "f9" }
+      (choose, back) = if is_back { (other, name[..]) } else { (name[..], other) }
+      var writer = Writer.start("notes --choose {quoted(choose)} --back {quoted(back)}")
+      if writer.process.exit_code() is some(code) {
+        expect code == 2 and writer.process.terminal_output().contains(name)
+      } else {
+        expect writer.has_both_switches(writer.bytes_for(choose), writer.bytes_for(back))
+        writer.process.signal(:kill)
+        writer.wait(100ms)
+      }
+    }
+  })
+}
+
+fn quoted(word: Str) -> Text {
+  if word.contains("'") { "\"{word}\"" } else { "'{word}'" }
 }
 
 test "unsaved writing comes back however the program ends, and isn't in the note" with scenarios {
