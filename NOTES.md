@@ -11,6 +11,7 @@ None.
 5. What I've written is never lost, and is never called saved when it isn't.
 6. A saved note is my text, with a true count of the presses that prediction saved.
 7. An offer never splits the number that I'm writing.
+8. If the program accepts the keys of my switches, both of them work.
 
 ## Other rules
 - A word is letters with their accents, and digits and other numbers such as ½. An apostrophe or a hyphen inside it belongs to it, and so does . , : or / between digits, so 2.5 and 8:30 are one word each.
@@ -33,6 +34,7 @@ None.
 - If a save fails, the program says so and doesn't quit.
 - Only one copy of the program runs in a folder at a time.
 - A file that isn't UTF-8 is named on the screen and not learned from. If it's the day's own note, it isn't opened.
+- A switch's key is judged by what xterm sends for it, so one that only some terminals can send, such as cmd+up or f21, is refused. Ctrl-C can be a switch, and then doesn't end the program.
 - The highlight waits while a switch is held, and after a press its first stop is longer by the hold time.
 - Each switch has its own hold. If a stall begins while a switch is being ignored, it's ignored until up to 120 ms after the stall, since it may still be held.
 - Every change is kept at once in DATE.draft, and comes back when that day is next opened. The note's own file changes only when it's saved. Saving a draft that came back keeps the file that it replaces as a .bak.

@@ -13,18 +13,35 @@ import extra/tui { Keystroke }
 import ./controls { Controls, Keys }
 import ./desk { Desk }
 import ./folder { Folder }
+import ./key_names
 import ./view
 
 // Writes a note for each day in FOLDER, with two switches.
 data Options {
   folder: cli.File,
-  choose: Keystroke = Keystroke { key: :char(' ') },  // the key that the choose switch sends
-  back: Keystroke = Keystroke { key: :enter },  // the key that the back switch sends
+  choose: Text = "space",  // the key that the choose switch sends
+  back: Text = "enter",    // the key that the back switch sends
   hold: Duration = 700ms,  // how long after a press the same switch is ignored
-} where choose != back, "the two switches need different keys"
+}
 
 Options is cli.Cli {
   folder as "FOLDER", choose as "--choose KEY", back as "--back KEY"
+}
+
+// The writer couldn't say that a switch was dead, so a key that can't work is refused.
+fn Options.keys(self) -> Keys {
+  keys = Keys { choose: switch_key("--choose", @choose), back: switch_key("--back", @back) }
+  if keys.choose == keys.back {
+    fail cli.invalid("twoswitch", "the two switches need different keys")
+  }
+
+  keys
+}
+
+fn switch_key(option: Str, name: Str) -> Keystroke {
+  key_names.read(name) catch e {
+    fail cli.invalid("twoswitch", system.unquoted_line("{option} can't be {name}: {e.advice()}"))
+  }
 }
 
 // How long the program has to finish after a signal such as SIGTERM.
@@ -49,6 +66,7 @@ fn run_on_screen(edit state: State) -> ui.Ending {
 
 fn main() -> u8 {
   options = cli.read<Options>("twoswitch") catch e { return cli.report(e) }
+  keys = options.keys() catch e { return cli.report(e) }
   local = zone.local(system.time_zone()) catch e { return io.report(1, "twoswitch: {e}") }
   path = options.folder.path()
   io.make_folders(path) catch e { return io.report(1, "twoswitch: {e}") }
@@ -64,7 +82,6 @@ fn main() -> u8 {
 
   opened = Desk.start(Folder.new(path), local) catch e { return io.report(1, "twoswitch: {e}") }
 
-  keys = Keys { choose: options.choose, back: options.back }
   var state = State { desk: opened, controls: Controls.new(keys, options.hold) }
   ending = run_on_screen(edit state) catch e {
     return io.report(1, "twoswitch: can't use the terminal: {e}")
