@@ -6,7 +6,7 @@ import ./desk { Desk }
 import ./switches { Filter, Switch }
 import ./timing { Timing }
 
-pub data Keys { choose: Keystroke, back: Keystroke }
+pub data Keys { choose: Keystroke, back: Keystroke } where choose != back
 
 pub type Controls { pub readonly keys: Keys, filter: Filter, timing: Timing }
 

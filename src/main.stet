@@ -30,12 +30,12 @@ Options is cli.Cli {
 
 // The writer couldn't say that a switch was dead, so a key that can't work is refused.
 fn Options.keys(self) -> Keys {
-  keys = Keys { choose: switch_key("--choose", @choose), back: switch_key("--back", @back) }
-  if keys.choose == keys.back {
+  (choose, back) = (switch_key("--choose", @choose), switch_key("--back", @back))
+  if choose == back {
     fail cli.invalid("twoswitch", "the two switches need different keys")
   }
 
-  keys
+  Keys { choose, back }
 }
 
 fn switch_key(option: Str, name: Str) -> Keystroke {
