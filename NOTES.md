@@ -1,7 +1,8 @@
 # Notes
 
 ## Open questions
-None.
+- If one of the 30 notes can't be read, should lines with numbers from older notes be offered? For now they aren't, since it may have changed a dose (rule 9). Lines with no number still are.
+- Should "give 5 ml" in the open note count as having "Give 5 ml"? For now it's another version, as the ticket defines them, so it counts only toward that line's versions in all.
 
 ## Rules that must always hold
 1. I can do everything with my two switches, including saving and undoing.
@@ -12,11 +13,15 @@ None.
 6. A saved note is my text, with a true count of the presses that prediction saved.
 7. An offer never splits the number that I'm writing.
 8. If the program accepts the keys of my switches, both of them work.
+9. A line is only offered with the numbers that it had in the latest earlier note that has it.
+10. The line that I choose is written exactly as offered, and one Undo takes all of it back.
+11. I can reach every line on offer with my two switches.
 
 ## Other rules
 - A word is letters with their accents, and digits and other numbers such as ½. An apostrophe or a hyphen inside it belongs to it, and so does . , : or / between digits, so 2.5 and 8:30 are one word each.
 - Straight after a digit and one of . , : / -, the number is still being written. The only offers are known words that begin with all of it, sign included, ranked after the word before it. If none matches, nothing is offered.
 - Otherwise a sentence ends at . ? ! or the end of a line.
+- A number is the digits 0 to 9, with any single . , : / - between two of them. With the cursor between two characters of a number, no word is offered.
 - The first letter of a sentence is a capital. Capital, or Small, flips the case of the next letter only, and any other edit or move cancels it. A letter with no space since the last stop stays small, as in a.m.
 - Undo takes back one choice that changed the note, the cursor or the case. It goes back as far as when the note was opened.
 - The back switch never undoes, so a stray press of it costs nothing.
@@ -24,10 +29,18 @@ None.
 - A day that was left unsaved teaches the predictor from its draft, in place of its file. A file whose name begins with a dot teaches nothing.
 - Word pairs don't cross the end of a sentence. At the start of one, words are ranked by how often they've started a sentence.
 - Ties in the ranking go to the word that's used more anywhere, and then by the alphabet. Case makes no difference to a count, and a word is offered as it's most often spelled. The capital that starts a sentence isn't counted as spelling, so a name that's only been seen there is offered small.
-- A predicted word comes with a space. Closing punctuation, an apostrophe or a new line takes the place of that space, and so does / or - if there's a digit just before it.
+- A predicted word comes with a space. Closing punctuation, an apostrophe or a new line takes the place of that space, and so does / or - if there's a digit just before it. Nothing takes the place of a space inside a chosen line.
 - A word that's chosen in mid-word replaces only what's before the cursor, since that's how he puts one word in front of another.
+- Lines come from the 30 latest notes that are dated before the open day, with a draft in place of its day's file. An empty or unreadable note is one of the 30. Blank lines, the count and spaces at a line's ends are ignored.
+- Lines that differ only in case or in their numbers are versions of one line. Only the versions in the latest of those notes that has any are offered, each once and exactly as written there.
+- A version is left out once the open note has it as often as that note does, or has as many versions of that line in all. The line that the cursor is on counts too.
+- Only lines that begin with what's before the cursor on its line are offered, ignoring case and any spaces that start it. With more than spaces both before and after the cursor on its line, none is.
+- Lines are ranked by how often, in those notes, they came straight after the line above the cursor, skipping blank lines, or began a note if there's none above. Ties go to the line that's used more in those notes, then to the one last used in the later note, and then to the version that comes first in that note. In these counts, all versions are one line, including for the line above.
+- The Lines page shows five lines at a time, and stays open until he backs out. More lines shows the next five, and after the last, the first again. Any other choice, or opening the page, starts at the first five.
+- A chosen line replaces what's before the cursor on its line, and comes with a line end, which the cursor follows. It counts as one prediction, and its words teach the predictor like any others.
+- A line that's too wide for its row is cut with "…", and is shown above the board while it's highlighted. It may take all the room but a notice's and one line of the note, and ends in "…" there too if that isn't enough.
 - The count is the last line of the note's file, and spaces and tabs after its number make no difference. A prediction that didn't help counts as nothing, so the count is never negative.
-- A prediction saves two presses for each character that it adds, less the two that chose it. Presses for Capital or Numbers aren't counted. Erasing any of those characters takes its saving back. Presses for corrections aren't counted, and nor is a prediction that has no character left in the note.
+- A prediction saves two presses for each character that it adds, less the two that chose it. Presses for Capital, Numbers, Lines or More lines aren't counted. Erasing any of those characters takes its saving back. Presses for corrections aren't counted, and nor is a prediction that has no character left in the note.
 - Once a note is opened again, its earlier count stands, even if those words are erased.
 - If someone else changed a note's file while it was open, saving keeps their version as DATE.1.bak, DATE.2.bak and so on.
 - If they changed it and he has no unsaved changes, quitting or turning the day leaves their version in place, since it's the later one, and keeps his as a .bak. If they removed or emptied it, it's written again. Until then the title still says "saved", and Ctrl-C makes no such check.
