@@ -3,22 +3,23 @@
 import ./predictor
 
 // `says_spelling` is whether it shows how the word is spelled even at the start of a sentence.
-table Word   | text: Str | key: Str | says_spelling: Bool {
-  tea        | "tea"     | "tea"    | false
-  tea_title  | "Tea"     | "tea"    | false
-  tea_upper  | "TEA"     | "tea"    | true
-  team       | "team"    | "team"   | false
-  top_up     | "top-up"  | "top-up" | false
-  zoe        | "Zoë"     | "zoë"    | false
-  i_am       | "I'm"     | "i'm"    | true
-  i_am_curly | "I’m"     | "i'm"    | true
-  two        | "2"       | "2"      | false
-  dose       | "2.5"     | "2.5"    | false
-  time       | "2:30"    | "2:30"   | false
-  thousands  | "2,000"   | "2,000"  | false
-  fraction   | "2/3"     | "2/3"    | false
-  range      | "2-2.5"   | "2-2.5"  | false
-  room       | "T2.1"    | "t2.1"   | false
+// `number_start` is where the number that ends it begins.
+table Word   | text: Str | key: Str | says_spelling: Bool | number_start: Int? {
+  tea        | "tea"     | "tea"    | false               | none
+  tea_title  | "Tea"     | "tea"    | false               | none
+  tea_upper  | "TEA"     | "tea"    | true                | none
+  team       | "team"    | "team"   | false               | none
+  top_up     | "top-up"  | "top-up" | false               | none
+  zoe        | "Zoë"     | "zoë"    | false               | none
+  i_am       | "I'm"     | "i'm"    | true                | none
+  i_am_curly | "I’m"     | "i'm"    | true                | none
+  two        | "2"       | "2"      | false               | 0
+  dose       | "2.5"     | "2.5"    | false               | 0
+  time       | "2:30"    | "2:30"   | false               | 0
+  thousands  | "2,000"   | "2,000"  | false               | 0
+  fraction   | "2/3"     | "2/3"    | false               | 0
+  range      | "2-2.5"   | "2-2.5"  | false               | 0
+  room       | "T2.1"    | "t2.1"   | false               | 1
 }
 
 table Gap  | text: Str | ends_sentence: Bool {
@@ -124,7 +125,14 @@ test "inside a word, the offers match a plain count that leaves it out" (
   _ = used.remove(before.size)
   for size in 1..=current.word.text.char_count() {
     typed = first_chars(current.word.key, size)
-    wanted = plain_ranking(used, previous_key(before), typed)
+    is_in_number =
+      current.word.number_start is some(start) and start < size < current.word.text.size
+    wanted = if is_in_number {
+      List<Text>()
+    } else {
+      plain_ranking(used, previous_key(before), typed)
+    }
+
     has_capital = current.word.text[0] is 'A'..='Z'
 
     found = offers([written(other)], written(tokens), written(before).char_count() + size)
@@ -134,4 +142,15 @@ test "inside a word, the offers match a plain count that leaves it out" (
       expect spellings.any(text => found[at] == if has_capital { capitalized(text) } else { text })
     }
   }
+}
+
+test "no word is offered between two characters of a number" {
+  for cursor in 0..=12 {
+    expect offers(["Give 2.5 ml, 2.75 ml or 2 ml"], "Give 2.75 ml", cursor).is_empty()
+      == [6, 7, 8].has(cursor)
+  }
+}
+
+test "a sign that isn't between two digits is no part of a number" {
+  expect offers(["At 8:30"], each("At 8.", "At 8, 9", "At 8--9", "At 8am"), 4) == ["8:30"]
 }

@@ -107,8 +107,11 @@ pub fn predict(other_notes: Counts, text: [Char], cursor: Size) -> List<Text> {
     previous_word(text[..word_start]),
     key_of(words.text_of(text[word_start..cursor])),
   )
-  claim result.size == ranked.size
-  claim every at, word in ranked { result[at] == usual_spelling(other_notes, current, word) }
+  claim result.size == if words.splits_number(text, cursor) { 0 } else { ranked.size }
+  claim every at, word in result { word == usual_spelling(other_notes, current, ranked[at]) }
+
+  // A word replaces only what's before the cursor, so here it would leave half a dose behind.
+  if words.splits_number(text, cursor) { return [] }
 
   start = words.unfinished_start(text[..cursor])
   this_note = counts_of(text, Span { start, end: cursor })

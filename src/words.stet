@@ -1,4 +1,4 @@
-// What a word is, and where a sentence starts.
+// What a word and a number are, and where a sentence starts.
 import unicode
 
 // A word is at `start..end` in its text.
@@ -62,6 +62,21 @@ pub fn unfinished_start(text: [Char]) -> Size {
     or (last.end == text.size - 1 and is_joiner_after(text[last.end - 1], text[last.end]))
   if is_open { last.start } else { text.size }
 }
+
+// A number is digits, with any single . , : / - between two of them.
+pub fn is_in_number(text: [Char], at: Int) -> Bool {
+  is_digit_at(text, at)
+    or (text.get(at) is some('.' | ',' | ':' | '/' | '-')
+      and is_digit_at(text, at - 1)
+      and is_digit_at(text, at + 1))
+}
+
+// Returns whether the characters on both sides of `at` belong to one number.
+pub fn splits_number(text: [Char], at: Size) -> Bool {
+  is_in_number(text, at - 1) and is_in_number(text, at)
+}
+
+fn is_digit_at(text: [Char], at: Int) -> Bool { text.get(at) is some('0'..='9') }
 
 // Returns whether a word that came after `text` would be the first of a sentence or a line.
 pub fn starts_sentence(text: [Char]) -> Bool {
