@@ -234,8 +234,7 @@ fn Note.destination(self, motion: Motion) -> Size? {
     :char_on => @cursor + 1
     :word_back => words.spans(before).last()?.start else 0
     :word_on => @cursor + (words.spans(after).first()?.end else after.size)
-    :line_back =>
-      before[..@cursor - 1].find_last_where(char => char == '\n').map(at => at + 1) else 0
+    :line_back => words.line_start(before[..@cursor - 1])
     :line_on => @cursor + 1 + (after[1..].find('\n') else after.size - 1)
     :top => 0
     :end => @marks.size

@@ -1,4 +1,4 @@
-// What a word and a number are, and where a sentence starts.
+// What a word and a number are, and where a sentence or a line starts.
 import unicode
 
 // A word is at `start..end` in its text.
@@ -82,6 +82,17 @@ fn is_digit_at(text: [Char], at: Int) -> Bool { text.get(at) is some('0'..='9') 
 pub fn starts_sentence(text: [Char]) -> Bool {
   last = text.last_where(char => is_word_char(char) or is_sentence_end(char)) else return true
   is_sentence_end(last)
+}
+
+// Returns where the last line of `text` starts.
+pub fn line_start(text: [Char]) -> Size {
+  text.find_last_where(char => char == '\n').map(at => at + 1) else 0
+}
+
+// Returns where the last line of `text` starts, leaving out any spaces that begin it.
+pub fn indent_end(text: [Char]) -> Size {
+  start = line_start(text)
+  start + (text[start..].find_where(char => not char.is_space()) else text.size - start)
 }
 
 // Returns whether no space has come since the last stop, as in the middle of a.m.

@@ -1,0 +1,107 @@
+// Finds the whole lines of earlier notes that could be written again at the cursor.
+import unicode
+import ./words
+
+// The versions of one line have the same key.
+type Line { text: Text, key: Text }
+
+// `age` is its note's place among the latest. That note has this version `copies` times, and
+// `in_all` versions of its line.
+data Version { line: Line, age: Size, copies: Int, in_all: Int }
+
+// The latest notes before the open day.
+pub type History {
+  // Those that may be offered: a later note's first, and each note's in their order there.
+  versions: List<Version>,
+}
+
+// Takes the notes with the latest first, and none for one that couldn't be read.
+pub fn History.new(texts: [Text?] = []) -> History {
+  notes = texts.map(text => text.map(read => lines_of(read)))
+  History { versions: latest_versions(notes) }
+}
+
+fn latest_versions(notes: [List<Line>?]) -> List<Version> {
+  var found = List<Version>(), later_keys = Set<Text>(), is_later_unreadable = false
+  for age, note in notes {
+    lines = note else {
+      is_later_unreadable = true
+      continue
+    }
+
+    for version in versions_in(lines, age) {
+      // A note that couldn't be read may have changed any number.
+      may_be_stale = is_later_unreadable and has_number(version.line)
+      if not later_keys.has(version.line.key) and not may_be_stale { found.push(version) }
+    }
+
+    for line in lines { later_keys.add(line.key) }
+  }
+
+  found
+}
+
+// Returns each version once, where it first comes.
+fn versions_in(lines: [Line], age: Size) -> List<Version> {
+  tally = Tally.of(lines)
+  Set.of(lines)
+    .keys()
+    .map(line => Version { age, copies: tally.copies(line), in_all: tally.in_all(line), line })
+}
+
+// Returns the lines that could be written at the cursor of the open note.
+pub fn History.offers(self, note: [Char], cursor: Size) -> List<Text> {
+  require cursor <= note.size
+
+  typed = note[words.indent_end(note[..cursor])..cursor]
+  line_end = cursor + (note[cursor..].find('\n') else note.size - cursor)
+  if not typed.is_empty() and note[cursor..line_end].any(char => not char.is_space()) { return [] }
+
+  written = Tally.of(lines_of(words.text_of(note)))
+  start = unicode.fold_simple(words.text_of(typed))
+  @versions
+    .filter(version => version.is_due(written))
+    .map(version => version.line.text)
+    .filter(text => unicode.fold_simple(text).starts_with(start))
+}
+
+// Offering it once the open note has had its share could double a dose.
+fn Version.is_due(self, written: Tally) -> Bool {
+  written.copies(@line) < @copies and written.in_all(@line) < @in_all
+}
+
+// How often a note has each version, and each line in any version.
+type Tally { by_text: Map<Text, Int> = Map(), by_key: Map<Text, Int> = Map() }
+
+fn Tally.of(lines: [Line]) -> Tally {
+  var tally = Tally {}
+  for line in lines {
+    tally.by_text.increment(line.text)
+    tally.by_key.increment(line.key)
+  }
+
+  tally
+}
+
+fn Tally.copies(self, line: Line) -> Int { @by_text.get(line.text) else 0 }
+
+fn Tally.in_all(self, line: Line) -> Int { @by_key.get(line.key) else 0 }
+
+fn lines_of(text: Str) -> List<Line> {
+  trimmed = text.split('\n').map(line => unicode.trim(line)).filter(line => not line.is_empty())
+  trimmed.map(line => Line { text: line, key: key_of(line) })
+}
+
+// Every number becomes 0, which nothing but a number can be mistaken for.
+fn key_of(line: Str) -> Text {
+  chars = line.char_list()
+  var key = ""
+  for at, char in chars {
+    if words.splits_number(chars, at) { continue }
+    key.push_char(if char.is_digit() { '0' } else { unicode.fold_char(char) })
+  }
+
+  key
+}
+
+fn has_number(line: Line) -> Bool { line.key.has('0') }
