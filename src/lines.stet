@@ -2,6 +2,9 @@
 import unicode
 import ./words
 
+// Stands for the line above the first of a note.
+const no_line = ""
+
 // The versions of one line have the same key.
 type Line { text: Text, key: Text }
 
@@ -9,17 +12,37 @@ type Line { text: Text, key: Text }
 // `in_all` versions of its line.
 data Version { line: Line, age: Size, copies: Int, in_all: Int }
 
+// How often a line came straight after each other line, and how often in all, by their keys.
+data Usage { after: Map<Text, Int> = Map(), total: Int = 0 }
+
 // The latest notes before the open day.
 pub type History {
   // Those that may be offered: a later note's first, and each note's in their order there.
   versions: List<Version>,
+  usages: Map<Text, Usage>,
 }
 
 // Takes the notes with the latest first, and none for one that couldn't be read.
 pub fn History.new(texts: [Text?] = []) -> History {
   notes = texts.map(text => text.map(read => lines_of(read)))
-  History { versions: latest_versions(notes) }
+  History { versions: latest_versions(notes), usages: count_uses(notes) }
 }
+
+fn count_uses(notes: [List<Line>?]) -> Map<Text, Usage> {
+  var usages = Map<Text, Usage>()
+  for note in notes {
+    lines = note else continue
+    for at, line in lines {
+      edit usage = usages.get_or_insert_by(line.key, () => Usage {})
+      usage.after.increment(last_key(lines[..at]))
+      usage.total += 1
+    }
+  }
+
+  usages
+}
+
+fn last_key(lines: [Line]) -> Text { lines.last()?.key else no_line }
 
 fn latest_versions(notes: [List<Line>?]) -> List<Version> {
   var found = List<Version>(), later_keys = Set<Text>(), is_later_unreadable = false
@@ -49,7 +72,7 @@ fn versions_in(lines: [Line], age: Size) -> List<Version> {
     .map(line => Version { age, copies: tally.copies(line), in_all: tally.in_all(line), line })
 }
 
-// Returns the lines that could be written at the cursor of the open note.
+// Returns the lines that could be written at the cursor of the open note, the likeliest first.
 pub fn History.offers(self, note: [Char], cursor: Size) -> List<Text> {
   require cursor <= note.size
 
@@ -59,10 +82,20 @@ pub fn History.offers(self, note: [Char], cursor: Size) -> List<Text> {
 
   written = Tally.of(lines_of(words.text_of(note)))
   start = unicode.fold_simple(words.text_of(typed))
-  @versions
-    .filter(version => version.is_due(written))
-    .map(version => version.line.text)
-    .filter(text => unicode.fold_simple(text).starts_with(start))
+  var fitting = @versions.filter(version => {
+    version.is_due(written) and unicode.fold_simple(version.line.text).starts_with(start)
+  })
+
+  // The sort is stable, so ties stay in the order of `versions`.
+  above = last_key(lines_of(words.text_of(note[..words.line_start(note[..cursor])])))
+  fitting.sort_by(version => @rank(version.line, above))
+  fitting.map(version => version.line.text)
+}
+
+// The lowest comes first.
+fn History.rank(self, line: Line, above: Str) -> (Int, Int) {
+  usage = @usages.get(line.key) else panic("every line of the notes is counted")
+  (-(usage.after.get(above) else 0), -usage.total)
 }
 
 // Offering it once the open note has had its share could double a dose.
