@@ -47,13 +47,13 @@ const file_row: List<Action> = [
   :turn_to(:quitting),
 ]
 
-// The page that has to offer each action, apart from predicted words and other alphabets' letters.
+// The page that has to offer each action, apart from predictions and other alphabets' letters.
 // It names every case, so a new action has to be given a place.
 pub spec fn home_of(action: Action) -> Page? {
   match action {
     :change(:write('a'..='z' | ' ' | '\n' | '.' | ',' | '?' | '!' | ':' | '-' | '\'')) => :letters
     :change(:write('0'..='9' | '/' | '%' | '(' | ')' | '+')) => :numbers
-    :change(:write(_) | :complete(_)) => none
+    :change(:write(_) | :complete(_) | :write_line(_)) => none
     :change(:erase | :erase_word | :flip_case) | :undo | :slower | :faster => :letters
     :change(:move(_)) => :moves
     :request(:save) => :letters
@@ -108,6 +108,7 @@ pub fn Action.label(self, is_capital_next: Bool) -> Text {
     :change(:write('\n')) => "New line"
     :change(:write(char)) => "{if is_capital_next { unicode.upper_char(char) } else { char }}"
     :change(:complete(word)) => word
+    :change(:write_line(line)) => line
     :change(:erase) => "Erase"
     :change(:erase_word) => "Erase word"
     :change(:flip_case) => if is_capital_next { "Small" } else { "Capital" }

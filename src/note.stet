@@ -9,6 +9,8 @@ pub type Edit =
   | write(Char)
   // Puts a predicted word in place of the one that's being typed.
   | complete(Text)
+  // Puts a whole line and its end in place of what's before the cursor on this one.
+  | write_line(Text)
   | erase
   | erase_word
   // Makes the next letter a capital, or a small letter where a capital is due.
@@ -19,7 +21,17 @@ pub type Motion = char_back | char_on | word_back | word_on | line_back | line_o
 
 // `prediction` tells apart the predictions that added characters, and is none for one that was
 // spelled. The presses saved are counted from these, so erasing takes back what was saved.
-pub data Mark { char: Char, prediction: u32? = none }
+pub data Mark {
+  char: Char,
+  prediction: u32? = none,
+  // A space inside a chosen line is part of its text, so punctuation doesn't take its place.
+  is_line_space: Bool = false,
+}
+
+// Returns whether this is the space that came with a predicted word.
+fn Mark.is_predicted_space(self) -> Bool {
+  self is Mark { char: ' ', prediction: some(_), is_line_space: false }
+}
 
 // Replaces `start..end` with `marks`, and then sets the other two fields. Every edit is one of
 // these, and so is its undoing.
@@ -90,7 +102,7 @@ pub fn Note.apply(edit self, wanted: Edit) -> Bool {
     @marks[@cursor..] == (old @marks)[old @cursor..]
   }
 
-  // A character is always written, and replaces nothing but a predicted space.
+  // A character is always written, and replaces nothing but a predicted word's space.
   claim if wanted is :write(char) {
     result
       and @cursor > 0
@@ -98,15 +110,16 @@ pub fn Note.apply(edit self, wanted: Edit) -> Bool {
       and @cursor - 1 <= old @cursor
       and @marks[..@cursor - 1] == (old @marks)[..@cursor - 1]
       and every mark in (old @marks)[@cursor - 1..old @cursor] {
-        mark.char == ' ' and mark.prediction is not none
+        mark.char == ' ' and mark.prediction is not none and not mark.is_line_space
       }
   }
 
-  // No predicted space is left between a digit and a sign that can be part of its number. Any other
-  // space stays before a slash or a dash.
+  // No predicted word's space is left between a digit and a sign that can be part of its number.
+  // Any other space stays before a slash or a dash.
   spec follows_number = old @cursor >= 2
     and (old @marks)[old @cursor - 2].char.is_digit()
-    and (old @marks)[old @cursor - 1] is Mark { char: ' ', prediction: some(_) }
+    and (old @marks)[old @cursor - 1]
+      is Mark { char: ' ', prediction: some(_), is_line_space: false }
   claim if wanted is :write('.' | ',' | ':' | '/' | '-') and follows_number {
     @cursor == old @cursor
   }
@@ -176,6 +189,7 @@ fn Note.change_for(self, wanted: Edit) -> Change? {
   match wanted {
     :write(char) => @writing(char)
     :complete(word) => @completing(word)
+    :write_line(line) => @writing_line(line)
     :erase => @replacing(try @destination(:char_back), [])
     :erase_word => @replacing(try @destination(:word_back), [])
     :flip_case => Change { ..@replacing(@cursor, []), flips_case: not @flips_case }
@@ -186,8 +200,7 @@ fn Note.change_for(self, wanted: Edit) -> Change? {
 // Punctuation takes the place of the space that came with a predicted word. A slash or a dash does
 // so only after a digit, where it carries the number on.
 fn Note.writing(self, char: Char) -> Change {
-  follows_predicted_space =
-    @marks[..@cursor].last() is some(Mark { char: ' ', prediction: some(_) })
+  follows_predicted_space = @marks[..@cursor].last() is some(last) and last.is_predicted_space()
   carries_number_on = char is '/' | '-' and @cursor >= 2 and @marks[@cursor - 2].char.is_digit()
   takes_its_place =
     follows_predicted_space and (words.is_closing(char) or char is '\n' | '\'' or carries_number_on)
@@ -195,8 +208,7 @@ fn Note.writing(self, char: Char) -> Change {
   @replacing(if takes_its_place { @cursor - 1 } else { @cursor }, [Mark { char: written }])
 }
 
-// The word comes with whichever spaces it needs. The number of edits so far names the prediction,
-// since any other edit that had that number has been undone.
+// The word comes with whichever spaces it needs.
 fn Note.completing(self, word: Str) -> Change? {
   before = @before_cursor()
   start = words.unfinished_start(before)
@@ -210,12 +222,26 @@ fn Note.completing(self, word: Str) -> Change? {
   is_ended = @marks.get(@cursor) is some(next) and (next.char == ' ' or words.is_closing(next.char))
   if not is_ended { chars.push(' ') }
 
-  marks = List.filled_by(chars.size, at => Mark {
+  marks = @predicting(chars, typed)
+  if marks == typed { none } else { @replacing(start, marks) }
+}
+
+fn Note.writing_line(self, line: Str) -> Change {
+  before = @before_cursor()
+  marks = @predicting(line.char_list() + ['\n'], @marks[words.indent_end(before)..@cursor])
+  @replacing(
+    words.line_start(before),
+    marks.map(mark => Mark { ..mark, is_line_space: mark.char == ' ' }),
+  )
+}
+
+// Marks the characters that go beyond those typed as one prediction. The number of edits so far
+// names it, since any other edit that had that number has been undone.
+fn Note.predicting(self, chars: [Char], typed: [Mark]) -> List<Mark> {
+  List.filled_by(chars.size, at => Mark {
     char: chars[at],
     prediction: if at < typed.size { typed[at].prediction } else { u32(@undoings.size) },
   })
-
-  if marks == typed { none } else { @replacing(start, marks) }
 }
 
 // Replaces what's between `start` and the cursor, and leaves the cursor after it.

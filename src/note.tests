@@ -109,6 +109,38 @@ test "erasing a prediction's first letter takes back what that letter saved" {
   expect note.text() == "ater " and note.presses_saved() == 8
 }
 
+test "a line replaces what's before the cursor on its own, and ends with a line end" {
+  expect after("Tea.\n  tURN", [:write_line("Turn me.")]) == "Tea.\nTurn me.\n|"
+  expect after("Turn me.", [:move(:top), :write_line("Tea.")]) == "Tea.\n|Turn me."
+  expect after("T\nRest", [:move(:top), :move(:line_on), :write_line("Tea")]) == "Tea\n|\nRest"
+}
+
+test "a line keeps its case, and cancels Capital" {
+  expect after("", [:write_line("e.g. tea")]) == "e.g. tea\n|"
+  expect after("", [:flip_case, :write_line("Tea"), :write('n')]) == "Tea\nN|"
+}
+
+test "a line saves presses for the characters that it adds, until they're erased" {
+  var note = Note.new(each("give 1", " give 1"))
+  _ = note.apply(:write_line("Give 10 ml at 20:30."))
+  expect note.presses_saved() == 28
+  _ = note.apply(:erase)
+  expect note.presses_saved() == 26
+}
+
+test "a word that was predicted at the start of a line keeps its own saving" {
+  var note = Note.new("")
+  for wanted in [Edit.complete("Call"), :write_line("Call Zoë.")] { _ = note.apply(wanted) }
+  expect note.presses_saved() == 8 + 8
+}
+
+test "editing a chosen line loses none of its spaces" {
+  sign = each('.', ',', '-', '/', '\'', '\n')
+  start = each<List<Edit>>([], [:complete("Take"), :complete("2")])
+  edits = [Edit.write_line("Take 2 5mg"), :move(:word_back), :write(sign)]
+  expect after("", start + edits) == "Take 2 {sign}|5mg\n"
+}
+
 test "an edit that changes nothing leaves nothing to undo" {
   var note = Note.new("")
   expect not note.apply(each(Edit.erase, Edit.erase_word, Edit.move(:end))) and not note.undo()
