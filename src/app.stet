@@ -1,14 +1,14 @@
 // What the two switches and the passing of time do. This module has no screen, clock or files.
 import ./board { Action, Page, Request }
+import ./learned { Learned }
 import ./note { Note }
 import ./pace { Pace }
-import ./predictor { Counts }
 import ./scanner { Scanner }
 import ./switches { Switch }
 
 pub type App {
   pub readonly note: Note,
-  other_notes: Frozen<Counts>,
+  other_notes: Frozen<Learned>,
   pub readonly page: Page = :letters,
   pub readonly scanner: Scanner<Action>,
   pub readonly pace: Pace,
@@ -18,13 +18,17 @@ pub type App {
   // The board is never out of date.
   claim @scanner.rows == board.rows(@page, @note, @other_notes.value)
 
-pub fn App.new(take note: Note, take other_notes: Counts, starting_pace: Pace = pace.usual) -> App {
+pub fn App.new(
+  take note: Note,
+  take other_notes: Learned,
+  starting_pace: Pace = pace.usual,
+) -> App {
   scanner = Scanner.new(board.rows(:letters, note, other_notes))
   App { note, other_notes: Frozen.of(other_notes), scanner, pace: starting_pace }
 }
 
 // Shows another note, at the same pace and on the same page of the board.
-pub fn App.open(edit self, take note: Note, take other_notes: Counts) {
+pub fn App.open(edit self, take note: Note, take other_notes: Learned) {
   @scanner = Scanner.new(board.rows(@page, note, other_notes))
   (@note, @other_notes) = (note, Frozen.of(other_notes))
 }

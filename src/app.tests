@@ -1,4 +1,5 @@
 import ./note { Edit, Motion }
+import ./predictor { Counts }
 
 const earlier = "Please open the window. Please warm the water, then open the curtains."
 
@@ -7,7 +8,7 @@ fn new_app(text: Str = "") -> App { app_for(Note.new(text)) }
 fn app_for(opened: Note) -> App {
   var counts = Counts.new()
   counts.learn(earlier.char_list())
-  App.new(opened, counts)
+  App.new(opened, Learned { words: counts })
 }
 
 // Makes a choice as the writer would, by waiting and pressing.
@@ -185,7 +186,7 @@ test "after any erasing, the count is for the writing that's left" (strokes: Lis
 fn app_with_doses(text: Str) -> App {
   var counts = Counts.new()
   counts.learn("Give 2.5 ml.\n5 drops.\nWait 10 minutes.\nTake 1 tablet.".char_list())
-  App.new(Note.new(text), counts)
+  App.new(Note.new(text), Learned { words: counts })
 }
 
 fn App.offers(self) -> List<Text> {

@@ -1,5 +1,6 @@
 // What can be chosen, and where it is on the board.
 import unicode
+import ./learned { Learned }
 import ./note { Edit, Motion, Note }
 import ./predictor { Counts }
 import ./scanner
@@ -63,21 +64,21 @@ pub spec fn home_of(action: Action) -> Page? {
   }
 }
 
-pub fn rows(page: Page, note: Note, other_notes: Counts) -> List<List<Action>> {
+pub fn rows(page: Page, note: Note, other_notes: Learned) -> List<List<Action>> {
   claim scanner.is_board(result)
   claim every action: Action {
     if home_of(action) == page { result.any(row => row.has(action)) }
   }
 
   // The predicted words are the first row, in their order.
-  spec offers = predictor.predict(other_notes, note.chars(), note.cursor)
+  spec offers = predictor.predict(other_notes.words, note.chars(), note.cursor)
   claim if page is :letters and not offers.is_empty() {
     result[0].size == offers.size
       and every at, word in offers { result[0][at] == :change(:complete(note.in_case(word))) }
   }
 
   match page {
-    :letters => word_rows(note, other_notes)
+    :letters => word_rows(note, other_notes.words)
       + letter_rows.map(row => characters(row))
       + [editing_row + [:turn_to(:numbers), :turn_to(:moves)], file_row]
     :numbers => number_rows.map(row => characters(row)) + [editing_row]

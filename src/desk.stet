@@ -5,10 +5,10 @@ import zone { Zone }
 import ./app { App }
 import ./board { Request }
 import ./folder { Folder }
+import ./learned { Learned }
 import ./note { Note }
 import ./note_file { Contents }
 import ./pace
-import ./predictor { Counts }
 import ./switches { Switch }
 
 pub type Desk {
@@ -37,7 +37,7 @@ pub fn Desk.start(folder: Folder, take local: Zone) -> Desk {
   }
 
   var desk = Desk {
-    app: App.new(Note.new(""), Counts.new(), kept_pace),
+    app: App.new(Note.new(""), Learned {}, kept_pace),
     folder,
     local: Frozen.of(local),
     day: today,

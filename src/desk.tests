@@ -3,6 +3,7 @@ import io
 import system { FakeDisk }
 import tasks
 import ./board { Action }
+import ./predictor { Counts }
 
 with Fs, Disk, FileInfo, FileControl = FakeDisk.new()
 
@@ -55,7 +56,8 @@ test "the offers come from each note as the writer left it, saved or not" (deeds
       if day != desk.day { others.learn(text) }
     }
 
-    expect desk.app.scanner.rows == board.rows(desk.app.page, desk.app.note, others)
+    expect desk.app.scanner.rows
+      == board.rows(desk.app.page, desk.app.note, Learned { words: others })
   }
 }
 

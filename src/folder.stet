@@ -2,9 +2,14 @@
 // beside it, so that the assistants never read half an instruction.
 import io
 import time { Date }
+import ./learned { Learned }
+import ./lines { History }
 import ./note_file { Contents }
 import ./pace { Pace }
 import ./predictor { Counts }
+
+// How many of the latest earlier notes give lines.
+const notes_with_lines = 30
 
 pub type Folder { path: Path }
 
@@ -76,20 +81,38 @@ pub fn Folder.read_pace(self) -> Pace {
 
 pub fn Folder.save_pace(self, chosen: Pace) { io.save("{@path}/pace", "{chosen}\n") }
 
-// Counts the words of every note but this day's, which is counted as it's edited. A file that can't
-// be read mustn't stop the writing, so it's only named in the list that's returned.
-pub fn Folder.learn_other_notes(self, day: Date) -> (Counts, List<Text>) {
+// Learns the words of every note but this day's, which is counted as it's edited, and the lines of
+// the latest before it. A file that can't be read mustn't stop the writing, so it's only named in
+// the list that's returned.
+pub fn Folder.learn_other_notes(self, day: Date) -> (Learned, List<Text>) {
+  names = @other_notes(day)
+  latest = latest_before(day, names)
   var counts = Counts.new(), unreadable = List<Text>()
-  for name in @other_notes(day) {
+  var latest_texts = List<Text?>.filled(latest.size, none)
+  for name in names {
     file = io.read_text("{@path}/{name}") catch _ {
       unreadable.push(name)
       continue
     }
 
-    counts.learn(note_file.decode(file).text.char_list())
+    text = note_file.decode(file).text
+    counts.learn(text.char_list())
+    if latest.find(name) is some(age) { latest_texts[age] = text }
   }
 
-  (counts, unreadable)
+  (Learned { words: counts, lines: History.new(latest_texts) }, unreadable)
+}
+
+// Returns the names of the notes that give lines, the latest first.
+fn latest_before(day: Date, names: [Text]) -> List<Text> {
+  earlier = names.filter(name => date_of(name) is some(date) and date < day)
+
+  // Names that start with a date sort by it.
+  earlier.sorted().last_items(notes_with_lines).reversed()
+}
+
+fn date_of(name: Str) -> Date? {
+  Date.parse(try (name.strip_suffix(".txt") else name.strip_suffix(".draft")))
 }
 
 // A draft stands in for its day's text file, which may still have words that were undone.

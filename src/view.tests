@@ -1,3 +1,4 @@
+import ./learned { Learned }
 import ./predictor { Counts }
 import ./switches { Switch }
 
@@ -11,7 +12,7 @@ const smallest = (50, 14)
 fn app_with(text: Str, earlier: Str = "") -> App {
   var counts = Counts.new()
   counts.learn(earlier.char_list())
-  App.new(Note.new(text), counts)
+  App.new(Note.new(text), Learned { words: counts })
 }
 
 fn frame_of(state: App, size: (Int, Int) = (80, 24)) -> Frame {
@@ -64,7 +65,7 @@ test "a word that's too long for its cell is named in full before it's chosen" {
 test "the cursor is drawn wherever it is, even inside an accented letter" (text: Text, steps: u8) {
   var note = Note.new(text + each("", "e\u{301}", "👩\u{200d}⚕\u{fe0f}", "a    \n\n"))
   for _ in 0..steps % 8 { _ = note.apply(:move(:char_back)) }
-  expect frame_of(App.new(note, Counts.new())).text().contains("▏")
+  expect frame_of(App.new(note, Learned {})).text().contains("▏")
 }
 
 const long_words = "medication medications physiotherapy hydrochlorothiazide hydroxychloroquine"
