@@ -10,13 +10,15 @@ pub type App {
   pub readonly note: Note,
   other_notes: Frozen<Learned>,
   pub readonly page: Page = :letters,
+  // How many times running More lines has been chosen.
+  more_count: Size = 0,
   pub readonly scanner: Scanner<Action>,
   pub readonly pace: Pace,
   // Stays on the screen until the next choice.
   pub readonly notice: Text = "",
 }
   // The board is never out of date.
-  claim @scanner.rows == board.rows(@page, @note, @other_notes.value)
+  claim @scanner.rows == board.rows(@page, @note, @other_notes.value, @more_count)
 
 pub fn App.new(
   take note: Note,
@@ -29,7 +31,7 @@ pub fn App.new(
 
 // Shows another note, at the same pace and on the same page of the board.
 pub fn App.open(edit self, take note: Note, take other_notes: Learned) {
-  @scanner = Scanner.new(board.rows(@page, note, other_notes))
+  @scanner = Scanner.new(board.rows(@page, note, other_notes, @more_count))
   (@note, @other_notes) = (note, Frozen.of(other_notes))
 }
 
@@ -70,7 +72,7 @@ pub fn App.press(edit self, switch: Switch) -> Request? {
   // by.
   claim identical(@other_notes, old @other_notes)
   claim if is_choice {
-    @scanner.rows == board.rows(@page, @note, @other_notes.value)
+    @scanner.rows == board.rows(@page, @note, @other_notes.value, @more_count)
   }
 
   // A choice does what's highlighted, and nothing else.
@@ -134,7 +136,7 @@ fn App.back_out(edit self) {
 
   if @scanner.highlight is :row(_) and @page != :letters {
     @page = :letters
-    @scanner = Scanner.new(board.rows(@page, @note, @other_notes.value))
+    @scanner = Scanner.new(board.rows(@page, @note, @other_notes.value, @more_count))
   } else {
     @scanner.restart()
   }
@@ -148,10 +150,11 @@ fn App.perform(edit self, action: Action) {
     :slower => @change_pace(pace.slower(@pace))
     :faster => @change_pace(pace.faster(@pace))
     :turn_to(page) => @page = page
-    :request(_) => {}
+    :more_lines | :request(_) => {}
   }
 
-  rows = board.rows(@page, @note, @other_notes.value)
+  @more_count = if action is :more_lines { @more_count + 1 } else { 0 }
+  rows = board.rows(@page, @note, @other_notes.value, @more_count)
   if not action.repeats() or rows != @scanner.rows { @scanner = Scanner.new(rows) }
 }
 

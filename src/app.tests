@@ -1,3 +1,4 @@
+import ./lines { History }
 import ./note { Edit, Motion }
 import ./predictor { Counts }
 
@@ -8,7 +9,7 @@ fn new_app(text: Str = "") -> App { app_for(Note.new(text)) }
 fn app_for(opened: Note) -> App {
   var counts = Counts.new()
   counts.learn(earlier.char_list())
-  App.new(opened, Learned { words: counts })
+  App.new(opened, Learned { words: counts, lines: History.new([earlier]) })
 }
 
 // Makes a choice as the writer would, by waiting and pressing.
@@ -40,7 +41,7 @@ test "every action is on the first page, or on one that's chosen from it" {
   expect Motion.all.all(motion => found.has(:change(:move(motion))))
   expect Request.all.all(request => found.has(:request(request)))
   expect [Edit.erase, Edit.erase_word, Edit.flip_case].all(wanted => found.has(:change(wanted)))
-  expect found.has(:undo) and found.has(:slower) and found.has(:faster)
+  expect found.has(:undo) and found.has(:slower) and found.has(:faster) and found.has(:more_lines)
 }
 
 test "after any edit and its undo, the note and the board are as they were" (picks: List<u8>) {
@@ -280,5 +281,125 @@ test "a number is whole if it's predicted up to any of its signs, and spelled fr
     _ = state.pick(:change(:complete(number[..size])))
     state.spell(number[size..])
     expect state.note.text() == "{number[..size]} ml. Give {number}"
+  }
+}
+
+// The latest is first.
+const three_days: List<Text?> = [
+  "Open the curtains.\nGive 5 ml at 8.\nTurn me.\nGive 10 ml at 20:30.\nTurn me.\nBuy milk.",
+  "Open the curtains.\nGive 2.5 ml at 8.\nTurn me.\nCall Tom.",
+  "Open the curtains.\nGive 2.5 ml at 8.\nTurn me.\nSoup for lunch.",
+]
+
+const first_five =
+  "Open the curtains. | Give 5 ml at 8. | Turn me. | Give 10 ml at 20:30. | Buy milk."
+
+fn app_at_lines(text: Str = "", notes: [Text?] = three_days) -> App {
+  var state = App.new(Note.new(text), Learned { lines: History.new(notes) })
+  _ = state.pick(:turn_to(:lines))
+  state
+}
+
+fn App.lines(self) -> List<Text> {
+  @choices().filter_map(action => {
+    if action is :change(:write_line(line)) { some(copy line) } else { none }
+  })
+}
+
+fn App.shows(self, lines: Str) -> Bool { @lines().join(" | ") == lines }
+
+// Leaves this page, and makes a choice on another.
+fn App.pick_on(edit self, page: Page, action: Action) {
+  while @page != :letters { _ = @press(:back) }
+  if page != :letters { _ = @pick(:turn_to(page)) }
+  _ = @pick(action)
+}
+
+test "More lines shows the next five, and after the last, the first again" {
+  var state = app_at_lines()
+  expect state.shows(first_five)
+  expect state.scanner.rows[5..] == [[:more_lines, :undo, :change(:write('\n'))]]
+  _ = state.pick(:more_lines)
+  expect state.shows("Call Tom. | Soup for lunch.")
+  _ = state.pick(:more_lines)
+  expect state.shows(first_five) and state.text_and_count() == ("", 0)
+}
+
+test "any other choice, or opening the page, starts at the first five" {
+  var state = app_at_lines()
+  _ = state.pick(:more_lines)
+
+  // Leaving a row isn't a choice.
+  for switch in [Switch.choose, :back] { _ = state.press(switch) }
+  expect state.shows("Call Tom. | Soup for lunch.")
+
+  action = each<Action>(:undo, :change(:write('\n')), :turn_to(:lines))
+  if action is :turn_to(_) { _ = state.press(:back) }
+  _ = state.pick(action)
+  expect state.shows(first_five)
+}
+
+test "two presses a line write yesterday's note again, with its doses" {
+  var state = app_at_lines()
+  for count in [36, 66, 82, 122, 138] {
+    for _ in 0..2 { _ = state.press(:choose) }
+    expect state.note.presses_saved() == count
+  }
+
+  expect state.note.text()
+    == "Open the curtains.\nGive 5 ml at 8.\nTurn me.\nGive 10 ml at 20:30.\nTurn me.\n"
+  expect state.shows("Buy milk. | Call Tom. | Soup for lunch.")
+  _ = state.pick(:undo)
+  expect state.note.presses_saved() == 122
+  expect state.shows("Turn me. | Buy milk. | Call Tom. | Soup for lunch.")
+}
+
+test "a line finishes what's been typed, and Undo gives that back" {
+  var state = app_at_lines("give 1")
+  expect state.shows("Give 10 ml at 20:30.")
+  _ = state.pick(:change(:write_line("Give 10 ml at 20:30.")))
+  expect state.text_and_count() == ("Give 10 ml at 20:30.\n", 28)
+  state.pick_on(:letters, :change(:erase))
+  expect state.note.presses_saved() == 26
+  for _ in 0..2 { _ = state.pick(:undo) }
+  expect state.text_and_count() == ("give 1", 0)
+}
+
+test "an old dose isn't offered even if it's begun" {
+  var state = app_at_lines("Give 2")
+  _ = state.pick(:more_lines)
+  expect state.lines().is_empty()
+  _ = state.pick(:change(:write('\n')))
+  expect state.lines()[0] == "Give 5 ml at 8."
+}
+
+test "a line goes in front of another, but not inside it" {
+  var state = app_at_lines("Turn me.")
+  state.pick_on(:moves, :change(:move(:top)))
+  state.pick_on(:lines, :change(:write_line("Open the curtains.")))
+  expect state.note.text() == "Open the curtains.\nTurn me."
+  expect state.note.after_cursor() == "Turn me.".char_list()
+  state.pick_on(:moves, :change(:move(:char_on)))
+  state.pick_on(:letters, :turn_to(:lines))
+  expect state.lines().is_empty()
+}
+
+test "a chosen line teaches its words, unless it's undone" {
+  var state = app_at_lines()
+  _ = state.pick(:change(:write_line("Buy milk.")))
+  _ = state.press(:back)
+  expect state.offers() == ["Buy", "Milk"]
+  _ = state.pick(:undo)
+  expect state.offers().is_empty()
+}
+
+test "More lines comes to every line once, however many there are" {
+  all = List.filled_by(each(1..=16), at => "a".repeat(at + 1))
+  var state = app_at_lines(notes: [all.join("\n")])
+  for _ in 0..2 {
+    for five in all.chunks(5) {
+      expect state.lines() == five
+      _ = state.pick(:more_lines)
+    }
   }
 }

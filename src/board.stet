@@ -11,6 +11,7 @@ pub table Page | label: Str {
   moves        | "Move…"
   days         | "Day…"
   quitting     | "Quit…"
+  lines        | "Lines…"
 }
 
 // A choice that needs the disk, or ends the program.
@@ -22,7 +23,16 @@ pub table Request | label: Str {
   today           | "Today"
 }
 
-pub type Action = change(Edit) | undo | slower | faster | turn_to(Page) | request(Request)
+pub type Action =
+  | change(Edit)
+  | undo
+  | slower
+  | faster
+  | more_lines
+  | turn_to(Page)
+  | request(Request)
+
+pub const lines_at_once = 5
 
 // The commonest letters are the fewest steps from the top left.
 const letter_rows = [" etihuk", "aosdwvx", "nrcfbjz", "lmgpyq'", ".,\n?!:-"]
@@ -46,7 +56,10 @@ const file_row: List<Action> = [
   :faster,
   :turn_to(:days),
   :turn_to(:quitting),
+  :turn_to(:lines),
 ]
+
+const below_lines_row: List<Action> = [:more_lines, :undo, :change(:write('\n'))]
 
 // The page that has to offer each action, apart from predictions and other alphabets' letters.
 // It names every case, so a new action has to be given a place.
@@ -57,6 +70,7 @@ pub spec fn home_of(action: Action) -> Page? {
     :change(:write(_) | :complete(_) | :write_line(_)) => none
     :change(:erase | :erase_word | :flip_case) | :undo | :slower | :faster => :letters
     :change(:move(_)) => :moves
+    :more_lines => :lines
     :request(:save) => :letters
     :request(:day_before | :day_after | :today) => :days
     :request(:quit) | :turn_to(:letters) => :quitting
@@ -64,7 +78,13 @@ pub spec fn home_of(action: Action) -> Page? {
   }
 }
 
-pub fn rows(page: Page, note: Note, other_notes: Learned) -> List<List<Action>> {
+// `more_count` is how many times running More lines has been chosen.
+pub fn rows(
+  page: Page,
+  note: Note,
+  other_notes: Learned,
+  more_count: Size = 0,
+) -> List<List<Action>> {
   claim scanner.is_board(result)
   claim every action: Action {
     if home_of(action) == page { result.any(row => row.has(action)) }
@@ -87,6 +107,8 @@ pub fn rows(page: Page, note: Note, other_notes: Learned) -> List<List<Action>> 
     :days => [[:request(:day_after), :request(:day_before), :request(:today)]]
     // The switches can't start the program again, so it takes a second choice to quit.
     :quitting => [[:turn_to(:letters)], [:request(:quit)]]
+    :lines =>
+      line_rows(other_notes.lines.offers(note.chars(), note.cursor), more_count) + [below_lines_row]
   }
 }
 
@@ -95,6 +117,13 @@ fn word_rows(note: Note, other_notes: Counts) -> List<List<Action>> {
   offers = predictor.predict(other_notes, note.chars(), note.cursor)
   if offers.is_empty() { return [] }
   [offers.map(word => Action.change(:complete(note.in_case(word))))]
+}
+
+// Each line has a row to itself. After the last few come the first again.
+fn line_rows(offers: [Text], more_count: Size) -> List<List<Action>> {
+  if offers.is_empty() { return [] }
+  first = more_count % offers.size.ceil_div(lines_at_once) * lines_at_once
+  offers[first..].first_items(lines_at_once).map(line => [Action.change(:write_line(line))])
 }
 
 // The highlight stays on a choice that's often wanted several times, so that one press repeats it.
@@ -117,6 +146,7 @@ pub fn Action.label(self, is_capital_next: Bool) -> Text {
     :undo => "Undo"
     :slower => "Slower"
     :faster => "Faster"
+    :more_lines => "More lines"
     :request(request) => request.label
     :turn_to(page) => page.label
   }

@@ -654,3 +654,73 @@ test "it says so if there's no terminal" with scenarios {
     expect ended.exit_code == 1 and ended.stderr.contains("can't use the terminal")
   })
 }
+
+const turning = "Open the curtains.\nGive 2.5 ml at 8.\nTurn me.\n"
+
+fn write_days_with_lines() {
+  write_file(note_path(-3), "{turning}Soup for lunch.")
+  write_file(note_path(-2), "{turning}Call Tom.")
+  write_file(
+    note_path(-1),
+    "Open the curtains.\nGive 5 ml at 8.\nTurn me.\nGive 10 ml at 20:30.\nTurn me.\nBuy milk.",
+  )
+  write_file(note_path(1), "Give 7 ml at 8.")
+  write_file("notes/old.txt", "Feed the cat.")
+}
+
+// Returns the rows between the pace and More lines.
+fn Writer.lines(self) -> Text {
+  screen = @pane.frame(0).text()
+  (above, some(_)) = screen.cut_text("More lines") else panic("it isn't the page of lines")
+  rows = above.lines().map(row => row.trim()).filter(row => not row.is_empty())
+  pace_row = rows.find_where(row => row.contains("s a step")) else panic("there's no pace")
+  rows[pace_row + 1..].join(" | ")
+}
+
+test "lines are chosen from earlier days, and saved with their count" with scenarios {
+  with_machine(() => {
+    write_days_with_lines()
+    var writer = Writer.start()
+    writer.pick(["Lines…"])
+    expect writer.lines()
+      == "Open the curtains. | Give 5 ml at 8. | Turn me. | Give 10 ml at 20:30. | Buy milk."
+    writer.pick(["More lines"])
+    expect writer.lines() == "Call Tom. | Soup for lunch."
+    writer.pick(["Call Tom.", "Give 5 ml at 8."])
+    writer.back()
+    writer.pick(["Save"])
+    expect read_file(note_path())
+      == "Call Tom.\nGive 5 ml at 8.\n\n\nPresses saved by prediction: 48\n"
+  })
+}
+
+test "another day's lines come from the notes before that day" with scenarios {
+  with_machine(() => {
+    (yesterday, wanted) = each(
+      ("", "Open the curtains. | Give 2.5 ml at 8. | Turn me. | Call Tom. | Soup for lunch."),
+      ("Give 6 ml at 8.\n", "Turn me. | Open the curtains. | Call Tom. | Soup for lunch."),
+    )
+    write_days_with_lines()
+    write_file(note_path(-1), yesterday)
+    var writer = Writer.start()
+    writer.pick(["Day…", "Day before"])
+    writer.back()
+    writer.pick(["Lines…"])
+    expect writer.lines() == wanted
+  })
+}
+
+test "a dose that's changed today is the only one offered tomorrow" with scenarios {
+  with_machine(() => {
+    write_file(note_path(-1), "Give 5")
+    var writer = Writer.start()
+    writer.pick(["Lines…", "Give 5"])
+    writer.back()
+    writer.pick(["Erase", "Erase", "Numbers…", "6"])
+    writer.back()
+    writer.pick(["Day…", "Day after"])
+    writer.back()
+    writer.pick(["Lines…"])
+    expect writer.lines() == "Give 6"
+  })
+}
