@@ -1,4 +1,5 @@
 // What can be chosen, and where it is on the board.
+import printf
 import unicode
 import ./learned { Learned }
 import ./note { Edit, Motion, Note }
@@ -138,7 +139,7 @@ pub fn Action.label(self, is_capital_next: Bool) -> Text {
     :change(:write('\n')) => "New line"
     :change(:write(char)) => "{if is_capital_next { unicode.upper_char(char) } else { char }}"
     :change(:complete(word)) => word
-    :change(:write_line(line)) => line
+    :change(:write_line(line)) => line_label(line)
     :change(:erase) => "Erase"
     :change(:erase_word) => "Erase word"
     :change(:flip_case) => if is_capital_next { "Small" } else { "Capital" }
@@ -151,6 +152,9 @@ pub fn Action.label(self, is_capital_next: Bool) -> Text {
     :turn_to(page) => page.label
   }
 }
+
+// A line from another editor may have a tab or a control character, whose width isn't known.
+fn line_label(line: Str) -> Text { printf.replace_control_chars(line.replace("\t", " ")) }
 
 table motion_label(motion: Motion) -> Str {
   :char_back => "← Letter"

@@ -4,6 +4,7 @@ import unicode
 import extra/term_ui as ui
 import extra/tui { Frame, Run, Style }
 import ./app { App }
+import ./board { Action }
 import ./controls { Keys }
 import ./desk { Title }
 import ./note { Note }
@@ -38,22 +39,31 @@ pub fn show(state: App, title: Title, keys: Keys) {
 
     // What's below the board depends only on the screen's size, so no notice moves a choice.
     has_separator = rows >= essential_rows + roomy_notice_rows + 1
-    show_news(state, columns, rows - essential_rows - if has_separator { 1 } else { 0 })
-    ui.canvas(height: :fixed(board_rows), (edit frame) => draw_board(edit frame, state))
+    spare_rows = max(rows - essential_rows - if has_separator { 1 } else { 0 }, 1)
+    notice = wrapped(state.notice, columns)
+    caption = wrapped(caption_of(state, columns), columns)
+
+    // A caption has the rows that the board leaves empty, and then any that the notice does.
+    missing_rows = caption.size + state.scanner.rows.size - board_rows
+    extra_rows = max(min(missing_rows, spare_rows - notice.size), 0)
+    show_news(state, notice, spare_rows - extra_rows)
+    ui.canvas(height: :fixed(board_rows + extra_rows), (edit frame) => {
+      draw_caption(edit frame, caption, frame.rows - state.scanner.rows.size)
+      draw_board(edit frame, state)
+    })
+
     if has_separator { ui.separator() }
     ui.label(switch_help(state, keys, columns))
   })
 }
 
-// The pace and the count give way to a notice that needs their row.
-fn show_news(state: App, columns: Size, spare_rows: Int) {
-  lines = if state.notice.is_empty() {
-    List<List<Run>>()
-  } else {
-    tui.wrap([Run { text: state.notice, style: notice_style }], max(columns - 2, 1))
-  }
+fn wrapped(text: Str, columns: Size) -> List<List<Run>> {
+  if text.is_empty() { return [] }
+  tui.wrap([Run { text, style: notice_style }], max(columns - 2, 1))
+}
 
-  room = max(spare_rows, 1)
+// The pace and the count give way to a notice that needs their row.
+fn show_news(state: App, lines: [List<Run>], room: Size) {
   if not lines.is_empty() { show_notice(state.notice, lines, min(lines.size, room)) }
   if lines.size >= room { return }
   ui.row(height: :fixed(1), gap: 2, padding: (1, 0), () => {
@@ -85,6 +95,26 @@ fn draw_note(edit frame: Frame, note: Note) {
   for at, row in rows[first..].first_items(frame.rows) { frame.put_row(0, at, row) }
 }
 
+// The page of lines says if it has none, and spells out a highlighted one that had to be cut.
+fn caption_of(state: App, columns: Size) -> Text {
+  rows = state.scanner.rows
+  if state.page is :lines and not is_line(rows[0][0]) { return "There's nothing to offer." }
+  (:row(row) | :cell(row, _)) = state.scanner.highlight else return ""
+  if not is_line(rows[row][0]) { return "" }
+
+  label = rows[row][0].label(state.note.is_capital_next())
+  if cut_to_cell(label, cell_widths([label], columns)[0]) == label { "" } else { label }
+}
+
+fn is_line(action: Action) -> Bool { action is :change(:write_line(_)) }
+
+// Draws as much as fits in the rows above `bottom`.
+fn draw_caption(edit frame: Frame, caption: [List<Run>], bottom: Int) {
+  shown = caption.first_items(max(bottom, 0))
+  for at, row in shown { frame.put_row(1, bottom - shown.size + at, row) }
+  if shown.size < caption.size { frame.put(frame.columns - 1, bottom - 1, "…", notice_style) }
+}
+
 // The rows sit at the bottom of the frame, so one that comes or goes at the top moves no other.
 fn draw_board(edit frame: Frame, state: App) {
   is_capital_next = state.note.is_capital_next()
@@ -94,14 +124,14 @@ fn draw_board(edit frame: Frame, state: App) {
     var left = 0
     for column, width in cell_widths(labels, frame.columns) {
       style = cell_style(state.scanner.highlight, row, column)
-
-      // The last column is left blank, so that two labels never run together.
-      label = unicode.truncate(labels[column], width - 1)
-      frame.put(left, top + row, unicode.center(label, width), style)
+      frame.put(left, top + row, unicode.center(cut_to_cell(labels[column], width), width), style)
       left += width
     }
   }
 }
+
+// The last column is left blank, so that two labels never run together.
+fn cut_to_cell(label: Str, width: Int) -> Text { unicode.truncate(label, width - 1) }
 
 // Cells line up in columns if there's room. If not, they lose their padding, and then the longest
 // lose the end of their text.
@@ -129,16 +159,29 @@ fn cell_style(highlight: Highlight, row: Size, column: Size) -> Style {
 }
 
 // Says what each switch would do now. A choice is named in full, since its cell may be too narrow.
+// A line is whole on its row or above the board, so it's named here only if it fits.
 fn switch_help(state: App, keys: Keys, columns: Size) -> Text {
-  (back, choose) = match state.scanner.highlight {
-    :resting => ("carry on slower", Text("carry on"))
-    :row(_) =>
-      (if state.page is :letters { "top row" } else { "back to letters" }, Text("this row"))
-    :cell(row, column) =>
-      ("leave the row", state.scanner.rows[row][column].label(state.note.is_capital_next()))
+  match state.scanner.highlight {
+    :resting => help_line(keys, "carry on slower", ["carry on"], columns)
+    :row(_) => {
+      back = if state.page is :letters { "top row" } else { "back to letters" }
+      help_line(keys, back, ["this row"], columns)
+    }
+    :cell(row, column) => {
+      action = state.scanner.rows[row][column]
+      var names: List<Text> = [action.label(state.note.is_capital_next())]
+      if is_line(action) { names.push("this line") }
+      help_line(keys, "leave the row", names, columns)
+    }
   }
+}
 
-  choice = " [{keys.choose}] {choose}"
-  both = [" [{keys.back}] {back.pad_end(16)}{choice}", " [{keys.back}] {back}{choice}"]
-  both.first_where(line => unicode.display_width(line) <= columns) else choice
+// Uses the first of the choice's names that fits.
+fn help_line(keys: Keys, back: Str, names: [Text], columns: Size) -> Text {
+  choices = names.map(name => " [{keys.choose}] {name}")
+  both = choices.flat_map(choice => {
+    [" [{keys.back}] {back.pad_end(16)}{choice}", " [{keys.back}] {back}{choice}"]
+  })
+
+  both.first_where(line => unicode.display_width(line) <= columns) else choices[choices.size - 1]
 }

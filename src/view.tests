@@ -1,4 +1,5 @@
 import ./learned { Learned }
+import ./lines { History }
 import ./predictor { Counts }
 import ./switches { Switch }
 
@@ -9,10 +10,12 @@ const title = Title { full: "Note", short: "Note" }
 // README.md promises that this size is enough.
 const smallest = (50, 14)
 
+const short_lines = "Give 5 ml.\nTurn me.\nTea at 4.\nCall Zoë.\nRest.\nBuy milk."
+
 fn app_with(text: Str, earlier: Str = "") -> App {
   var counts = Counts.new()
   counts.learn(earlier.char_list())
-  App.new(Note.new(text), Learned { words: counts })
+  App.new(Note.new(text), Learned { words: counts, lines: History.new([short_lines]) })
 }
 
 fn frame_of(state: App, size: (Int, Int) = (80, 24)) -> Frame {
@@ -167,4 +170,77 @@ test "a notice that doesn't fit is shown a part at a time, again and again" {
 test "the cursor stays in sight at the edge of the smallest screen" {
   text = "a".repeat(each(43..49)) + each("", " ", "     ", "\t", "界")
   expect frame_of(app_with(text), smallest).text().contains("▏")
+}
+
+// Lines… is the sixth choice of the last row.
+fn app_at_lines(earlier: Str) -> App {
+  var state = App.new(Note.new(""), Learned { lines: History.new([earlier]) })
+  for steps in [state.scanner.rows.size - 1, 5] {
+    for _ in 0..steps { state.step() }
+    _ = state.press(:choose)
+  }
+
+  state
+}
+
+// Returns the screen's words, with one space between them even where a row ends.
+fn reading(state: App, size: (Int, Int) = smallest) -> Text {
+  frame_of(state, size).text().words().list().join(" ")
+}
+
+test "the page of lines says if there's nothing to offer" {
+  expect reading(app_at_lines("")).contains("There's nothing to offer. More lines Undo New line")
+  expect not reading(app_at_lines("Tea.")).contains("nothing")
+}
+
+const heel = "Check the skin on my left heel before the socks go on, and tell me if it is red."
+
+test "a wide line is cut, is shown whole while it's highlighted, and is written whole" {
+  var state = app_at_lines(heel)
+  expect ui.highlighted_text(frame_of(state, smallest)).trim() == "{heel[..48]}…"
+  expect reading(state).contains(heel)
+
+  var passed = copy state
+  passed.step()
+  expect not reading(passed).contains("red")
+
+  _ = state.press(:choose)
+  expect reading(state).contains(heel)
+  expect reading(state).ends_with("[enter] leave the row [space] this line")
+  _ = state.press(:choose)
+  expect state.note.text() == "{heel}\n" and state.note.presses_saved() == 160
+}
+
+test "a line's end can be read at any width, whatever characters it has" {
+  line = "A{each(" ", "\t", "\x1b", "界", "\u{2028}")}{"a".repeat(each(40..48))} 10"
+  screen = reading(app_at_lines(line))
+  expect screen.count("10") == 1
+
+  // It's shown a second time just when its row is cut.
+  expect screen.count("A") == if screen.contains("…") { 2 } else { 1 }
+}
+
+test "a long line takes all the room there is, and moves no choice" {
+  size = each(smallest, (50, 16), (50, 24))
+  (length, notice) = (each(2..16), each("", "News."))
+
+  // Each of these words needs a row to itself.
+  parts = List.filled_by(length, at => "{Char(u8('a' + at))}".repeat(30))
+  var state = app_at_lines("{parts.join(" ")}\n{short_lines}")
+  state.tell(notice)
+  screen = frame_of(state, size).text()
+  state.step()
+  without = frame_of(state, size).text()
+
+  top = size.1 - 6 - if size.1 < 16 { 1 } else { 2 }
+  room = top - 3 - notice.lines().size
+  shown = screen.lines()[top - min(length, room)..top]
+  expect shown.map(row => Text(row[1..31])) == parts.first_items(room)
+  expect shown[shown.size - 1].ends_with("…") == (length > room)
+  expect screen.contains("▏") and screen.contains(notice)
+  expect screen.lines()[top..] == without.lines()[top..]
+}
+
+test "the page of lines can be drawn at any size" (line: Text, columns: u8, rows: u8) {
+  _ = frame_of(app_at_lines(each(line, heel)), (Int(columns), Int(rows)))
 }
