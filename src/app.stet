@@ -8,10 +8,10 @@ import ./switches { Switch }
 
 pub type App {
   pub readonly note: Note,
-  other_notes: Frozen<Learned>,
+  pub readonly other_notes: Frozen<Learned>,
   pub readonly page: Page = :letters,
   // How many times running More lines has been chosen.
-  more_count: Size = 0,
+  pub readonly more_count: Size = 0,
   pub readonly scanner: Scanner<Action>,
   pub readonly pace: Pace,
   // Stays on the screen until the next choice.
@@ -44,6 +44,7 @@ pub fn App.step(edit self) {
   // Time moves only the highlight.
   claim identical(@scanner.rows, old @scanner.rows) and identical(@note, old @note)
   claim @page == old @page and @pace == old @pace and identical(@other_notes, old @other_notes)
+  claim @more_count == old @more_count
   claim scanner.is_step(
     @scanner.rows.map(row => row.size),
     old @scanner.highlight,
@@ -93,6 +94,13 @@ pub fn App.press(edit self, switch: Switch) -> Request? {
         :faster => pace.faster(old @pace) else old @pace
         else => old @pace
       }
+  }
+
+  // Only More lines brings on other lines, and any other choice goes back to the first.
+  claim @more_count == match chosen {
+    some(:more_lines) => old @more_count + 1
+    some(_) => 0
+    none => old @more_count
   }
 
   // With no choice, only the back switch at rest changes the pace, and that slows it.

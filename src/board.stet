@@ -98,6 +98,22 @@ pub fn rows(
       and every at, word in offers { result[0][at] == :change(:complete(note.in_case(word))) }
   }
 
+  // The page of lines has no line that isn't on offer, and shows each in its turn.
+  spec lines = other_notes.lines.offers(note.chars(), note.cursor)
+  claim if page is :lines {
+    every row in result {
+      every action in row {
+        if action is :change(:write_line(line)) { lines.has(line) }
+      }
+    }
+  }
+
+  claim every at, line in lines {
+    if page is :lines and at / lines_at_once == more_count {
+      result.any(row => row.has(:change(:write_line(line))))
+    }
+  }
+
   match page {
     :letters => word_rows(note, other_notes.words)
       + letter_rows.map(row => characters(row))

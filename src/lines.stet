@@ -7,6 +7,7 @@ const no_line = ""
 
 // The versions of one line have the same key.
 type Line { text: Text, key: Text }
+  claim @key == key_of(@text)
 
 // `age` is its note's place among the latest. That note has this version `copies` times, and
 // `in_all` versions of its line.
@@ -17,15 +18,34 @@ data Usage { after: Map<Text, Int> = Map(), total: Int = 0 }
 
 // The latest notes before the open day.
 pub type History {
+  notes: List<List<Line>?>,
   // Those that may be offered: a later note's first, and each note's in their order there.
   versions: List<Version>,
   usages: Map<Text, Usage>,
+}
+  claim every version in @versions { is_latest(@notes, version) }
+
+// Its note has it just so, as often as it says, and no later note could have changed its numbers.
+spec fn is_latest(notes: [List<Line>?], version: Version) -> Bool {
+  some(some(lines)) = notes.get(version.age) else return false
+  is_version_in(lines, version)
+    and every age in 0..version.age { not may_have(notes[age], version.line) }
+}
+
+spec fn is_version_in(lines: [Line], version: Version) -> Bool {
+  lines.has(version.line)
+    and version.copies == lines.count(line => line.text == version.line.text)
+    and version.in_all == lines.count(line => line.key == version.line.key)
+}
+
+spec fn may_have(note: List<Line>?, wanted: Line) -> Bool {
+  if note is some(lines) { lines.any(line => line.key == wanted.key) } else { wanted.key.has('0') }
 }
 
 // Takes the notes with the latest first, and none for one that couldn't be read.
 pub fn History.new(texts: [Text?] = []) -> History {
   notes = texts.map(text => text.map(read => lines_of(read)))
-  History { versions: latest_versions(notes), usages: count_uses(notes) }
+  History { versions: latest_versions(notes), usages: count_uses(notes), notes }
 }
 
 fn count_uses(notes: [List<Line>?]) -> Map<Text, Usage> {
@@ -45,8 +65,19 @@ fn count_uses(notes: [List<Line>?]) -> Map<Text, Usage> {
 fn last_key(lines: [Line]) -> Text { lines.last()?.key else no_line }
 
 fn latest_versions(notes: [List<Line>?]) -> List<Version> {
+  claim every version in result { is_latest(notes, version) }
+
   var found = List<Version>(), later_keys = Set<Text>(), is_later_unreadable = false
   for age, note in notes {
+    invariant every version in found { is_latest(notes, version) }
+    invariant every later in 0..age {
+      if notes[later] is some(lines) {
+        every line in lines { later_keys.has(line.key) }
+      } else {
+        is_later_unreadable
+      }
+    }
+
     lines = note else {
       is_later_unreadable = true
       continue
@@ -58,7 +89,7 @@ fn latest_versions(notes: [List<Line>?]) -> List<Version> {
       if not later_keys.has(version.line.key) and not may_be_stale { found.push(version) }
     }
 
-    for line in lines { later_keys.add(line.key) }
+    later_keys.extend(lines.map(line => line.key))
   }
 
   found
@@ -66,6 +97,8 @@ fn latest_versions(notes: [List<Line>?]) -> List<Version> {
 
 // Returns each version once, where it first comes.
 fn versions_in(lines: [Line], age: Size) -> List<Version> {
+  claim every version in result { version.age == age and is_version_in(lines, version) }
+
   tally = Tally.of(lines)
   Set.of(lines)
     .keys()
@@ -75,6 +108,17 @@ fn versions_in(lines: [Line], age: Size) -> List<Version> {
 // Returns the lines that could be written at the cursor of the open note, the likeliest first.
 pub fn History.offers(self, note: [Char], cursor: Size) -> List<Text> {
   require cursor <= note.size
+
+  // No offer has an old dose, or is one more than its note had.
+  spec open = lines_of(words.text_of(note))
+  claim every offer in result {
+    any version in @versions {
+      version.line.text == offer
+        and is_latest(@notes, version)
+        and open.count(line => line.text == offer) < version.copies
+        and open.count(line => line.key == version.line.key) < version.in_all
+    }
+  }
 
   typed = note[words.indent_end(note[..cursor])..cursor]
   line_end = cursor + (note[cursor..].find('\n') else note.size - cursor)
@@ -107,6 +151,14 @@ fn Version.is_due(self, written: Tally) -> Bool {
 type Tally { by_text: Map<Text, Int> = Map(), by_key: Map<Text, Int> = Map() }
 
 fn Tally.of(lines: [Line]) -> Tally {
+  claim every text: Text {
+    (result.by_text.get(text) else 0) == lines.count(line => line.text == text)
+  }
+
+  claim every key: Text {
+    (result.by_key.get(key) else 0) == lines.count(line => line.key == key)
+  }
+
   var tally = Tally {}
   for line in lines {
     tally.by_text.increment(line.text)

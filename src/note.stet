@@ -126,6 +126,14 @@ pub fn Note.apply(edit self, wanted: Edit) -> Bool {
 
   claim if wanted is :write('/' | '-') and not follows_number { @cursor == old @cursor + 1 }
 
+  // A line is always written, just as it is, and replaces only what's before the cursor on its own.
+  spec kept = words.line_start((old self).before_cursor())
+  claim if wanted is :write_line(line) {
+    result
+      and @marks[..kept] == (old @marks)[..kept]
+      and @before_cursor()[kept..] == line.char_list() + ['\n']
+  }
+
   change = @change_for(wanted) else return false
   undoing = @make(change)
   @undoings.push(undoing)

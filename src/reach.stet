@@ -9,6 +9,7 @@ pub fn reach(edit state: App, action: Action, home: board.Page) {
 
   claim state.chosen_by(:choose) == action
   claim identical(state.note, old state.note) and state.page == home
+  claim identical(state.other_notes, old state.other_notes)
 
   _ = state.press(:back)
   _ = state.press(:back)
@@ -18,6 +19,35 @@ pub fn reach(edit state: App, action: Action, home: board.Page) {
   }
 
   highlight(edit state, action)
+}
+
+// Whatever state the app is in, the writer can get to any line that's on offer.
+pub fn reach_line(edit state: App, at: Size) {
+  spec offers = old state.other_notes.lines.offers((old state.note).chars(), old state.note.cursor)
+  proved require at < state.other_notes.lines.offers(state.note.chars(), state.note.cursor).size
+
+  claim state.chosen_by(:choose) == :change(:write_line(offers[at]))
+  claim identical(state.note, old state.note)
+
+  line = state.other_notes.lines.offers(state.note.chars(), state.note.cursor)[at]
+  reach(edit state, :turn_to(:lines), :letters)
+  _ = state.press(:choose)
+  for count in 0..at / board.lines_at_once {
+    invariant identical(state.note, old state.note)
+      and identical(state.other_notes, old state.other_notes)
+    invariant state.page == :lines and state.more_count == count
+    invariant state.scanner.highlight == :row(0)
+
+    highlight(edit state, :more_lines)
+    _ = state.press(:choose)
+  }
+
+  prove state.more_count == at / board.lines_at_once and state.page == :lines
+  prove state.other_notes.lines.offers(state.note.chars(), state.note.cursor) == offers
+  prove state.other_notes.lines.offers(state.note.chars(), state.note.cursor)[at] == line
+  prove state.scanner.rows
+    == board.rows(:lines, state.note, state.other_notes.value, state.more_count)
+  highlight(edit state, :change(:write_line(line)))
 }
 
 // From the start of a scan, waiting and one press get to any choice, such as a predicted word.
@@ -58,6 +88,8 @@ pub fn choose_and_undo(edit state: App) {
 
 spec fn is_unchanged(now: App, before: App) -> Bool {
   identical(now.note, before.note)
+    and identical(now.other_notes, before.other_notes)
     and now.page == before.page
+    and now.more_count == before.more_count
     and identical(now.scanner.rows, before.scanner.rows)
 }

@@ -64,7 +64,7 @@ pub fn unfinished_start(text: [Char]) -> Size {
 }
 
 // A number is digits, with any single . , : / - between two of them.
-pub fn is_in_number(text: [Char], at: Int) -> Bool {
+fn is_in_number(text: [Char], at: Int) -> Bool {
   is_digit_at(text, at)
     or (text.get(at) is some('.' | ',' | ':' | '/' | '-')
       and is_digit_at(text, at - 1)
@@ -73,7 +73,21 @@ pub fn is_in_number(text: [Char], at: Int) -> Bool {
 
 // Returns whether the characters on both sides of `at` belong to one number.
 pub fn splits_number(text: [Char], at: Size) -> Bool {
+  // That's between two digits, or on either side of a sign that's between two.
+  claim result
+    == (0 < at < text.size
+      and ((text[at - 1].is_digit() and text[at].is_digit())
+        or is_sign_in_number(text, at - 1)
+        or is_sign_in_number(text, at)))
+
   is_in_number(text, at - 1) and is_in_number(text, at)
+}
+
+spec fn is_sign_in_number(text: [Char], at: Int) -> Bool {
+  0 < at < text.size - 1
+    and text[at] is '.' | ',' | ':' | '/' | '-'
+    and text[at - 1].is_digit()
+    and text[at + 1].is_digit()
 }
 
 fn is_digit_at(text: [Char], at: Int) -> Bool { text.get(at) is some('0'..='9') }
@@ -86,6 +100,9 @@ pub fn starts_sentence(text: [Char]) -> Bool {
 
 // Returns where the last line of `text` starts.
 pub fn line_start(text: [Char]) -> Size {
+  claim result <= text.size and (result == 0 or text[result - 1] == '\n')
+  claim every at in result..text.size { text[at] != '\n' }
+
   text.find_last_where(char => char == '\n').map(at => at + 1) else 0
 }
 
