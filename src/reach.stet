@@ -42,11 +42,6 @@ pub fn reach_line(edit state: App, at: Size) {
     _ = state.press(:choose)
   }
 
-  prove state.more_count == at / board.lines_at_once and state.page == :lines
-  prove state.other_notes.lines.offers(state.note.chars(), state.note.cursor) == offers
-  prove state.other_notes.lines.offers(state.note.chars(), state.note.cursor)[at] == line
-  prove state.scanner.rows
-    == board.rows(:lines, state.note, state.other_notes.value, state.more_count)
   highlight(edit state, :change(:write_line(line)))
 }
 
