@@ -1,6 +1,6 @@
 #!/usr/bin/env python3
 """Runs the built program, $PROGRAM, on a pseudo-terminal, with ten years of notes behind it and a
-very long one open. It picks a predicted word and saves, by the two switches alone."""
+very long one open. It picks a predicted word, saves and picks a line, by the two switches alone."""
 import datetime
 import fcntl
 import os
@@ -66,6 +66,21 @@ try:
     wait_for("7;33m   Save")
     os.write(keyboard, b"  ")
     wait_for("· saved")
+
+    # No line begins with the long one that's open, so it takes a new line to get any.
+    wait_for("7;33m   Save")
+    os.write(keyboard, b" ")
+    wait_for("7;33m  Lines")
+    os.write(keyboard, b" ")
+    print(f"opened the lines in {wait_for('offer.'):.2f} s")
+    os.write(keyboard, b" ")
+    wait_for("7;33m New line")
+    os.write(keyboard, b" ")
+    print(f"offered lines in {wait_for('7;33m Zesty zebra.'):.2f} s")
+    os.write(keyboard, b"  ")
+
+    # The top line is now a long one, which is shown above the board in cyan, code 36.
+    print(f"chose a line in {wait_for('36m'):.2f} s")
     os.write(keyboard, b"\x03")
     try:
         while os.read(keyboard, 65536):
@@ -78,3 +93,7 @@ finally:
 
 saved = [open(f"notes/{day}.txt").read() for day in (today, today + datetime.timedelta(days=1))]
 assert text + "zebra \n\nPresses saved by prediction: 10\n" in saved
+[draft] = [name for name in os.listdir("notes") if name.endswith(".draft")]
+assert open(f"notes/{draft}").read() == (
+    text + "zebra\nZesty zebra.\n\n\nPresses saved by prediction: 32\n"
+)
