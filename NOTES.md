@@ -19,7 +19,7 @@
 
 ## Other rules
 - A word is letters with their accents, and digits and other numbers such as ½. An apostrophe or a hyphen inside it belongs to it, and so does . , : or / between digits, so 2.5 and 8:30 are one word each.
-- Straight after a digit and one of . , : / -, the number is still being written. The only offers are known words that begin with all of it, sign included, ranked after the word before it. If none matches, nothing is offered.
+- Straight after a digit and one of . , : / -, the number is still being written. The only words offered are known ones that begin with all of it, sign included, ranked after the word before it. If none matches, nothing is offered.
 - Otherwise a sentence ends at . ? ! or the end of a line.
 - A number is the digits 0 to 9, with any single . , : / - between two of them. With the cursor between two characters of a number, no word is offered.
 - The first letter of a sentence is a capital. Capital, or Small, flips the case of the next letter only, and any other edit or move cancels it. A letter with no space since the last stop stays small, as in a.m.

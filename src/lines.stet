@@ -18,6 +18,7 @@ data Usage { after: Map<Text, Int> = Map(), total: Int = 0 }
 
 // The latest notes before the open day.
 pub type History {
+  // Kept so that the claims can say where each version comes from.
   notes: List<List<Line>?>,
   // Those that may be offered: a later note's first, and each note's in their order there.
   versions: List<Version>,
