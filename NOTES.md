@@ -1,8 +1,8 @@
 # Notes
 
 ## Open questions
-- If one of the 30 notes can't be read, should lines with numbers from older notes be offered? For now they aren't, since it may have changed a dose (rule 9). Lines with no number still are.
-- Should "give 5 ml" in the open note count as having "Give 5 ml"? For now it's another version, as the ticket defines them, so it counts only toward that line's versions in all.
+- Should the day turn while he's still writing? For now it waits for the highlight to rest, since rule 2 outranks the ticket. So if he presses in a scan that carried on after a sleep, it can take more than a minute from waking.
+- If the clock is set back past midnight and reaches the same date again, is that a new date? For now it is, since otherwise a clock that had once been ahead would break rule 12. So an earlier day that he went back to is turned from again.
 
 ## Rules that must always hold
 1. I can do everything with my two switches, including saving and undoing.
@@ -16,6 +16,8 @@
 9. A line is only offered with the numbers that it had in the latest earlier note that has it.
 10. The line that I choose is written exactly as offered, and one Undo takes all of it back.
 11. I can reach every line on offer with my two switches.
+12. If I leave it running overnight, I find today's note in the morning.
+13. By itself it only ever turns to today, and only from an earlier day.
 
 ## Other rules
 - A word is letters with their accents, and digits and other numbers such as ½. An apostrophe or a hyphen inside it belongs to it, and so does . , : or / between digits, so 2.5 and 8:30 are one word each.
@@ -33,7 +35,8 @@
 - A word that's chosen in mid-word replaces only what's before the cursor, since that's how he puts one word in front of another.
 - Lines come from the 30 latest notes that are dated before the open day, with a draft in place of its day's file. An empty or unreadable note is one of the 30. Blank lines, the count and spaces at a line's ends are ignored.
 - Lines that differ only in case or in their numbers are versions of one line. Only the versions in the latest of those notes that has any are offered, each once and exactly as written there.
-- A version is left out once the open note has it as often as that note does, or has as many versions of that line in all. The line that the cursor is on counts too.
+- Behind one of those notes that can't be read, older lines with a number are withheld, since it may have changed a dose. Lines with no number are still offered.
+- A version is left out once the open note has it as often as that note does, or has as many versions of that line in all. The line that the cursor is on counts too. "give 5 ml" is another version of "Give 5 ml", so it counts only toward the versions in all.
 - Only lines that begin with what's before the cursor on its line are offered, ignoring case and any spaces that start it. With more than spaces both before and after the cursor on its line, none is.
 - Lines are ranked by how often, in those notes, they came straight after the line above the cursor, skipping blank lines, or began a note if there's none above. Ties go to the line that's used more in those notes, then to the one last used in the later note, and then to the version that comes first in that note. In these counts, all versions are one line, including for the line above.
 - The Lines page shows five lines at a time, and stays open until he backs out. More lines shows the next five, and after the last, the first again. Any other choice, or opening the page, starts at the first five.
@@ -42,7 +45,7 @@
 - The count is the last line of the note's file, and spaces and tabs after its number make no difference. A prediction that didn't help counts as nothing, so the count is never negative.
 - A prediction saves two presses for each character that it adds, less the two that chose it. Presses for Capital, Numbers, Lines or More lines aren't counted. Erasing any of those characters takes its saving back. Presses for corrections aren't counted, and nor is a prediction that has no character left in the note.
 - Once a note is opened again, its earlier count stands, even if those words are erased.
-- If someone else changed a note's file while it was open, saving keeps their version as DATE.1.bak, DATE.2.bak and so on.
+- If someone else changed a note's file while it was open, saving keeps their version as DATE.1.bak, DATE.2.bak and so on. A version that's already in the day's last .bak isn't copied again.
 - If they changed it and he has no unsaved changes, quitting or turning the day leaves their version in place, since it's the later one, and keeps his as a .bak. If they removed or emptied it, it's written again. Until then the title still says "saved", and Ctrl-C makes no such check.
 - If a save fails, the program says so and doesn't quit.
 - Only one copy of the program runs in a folder at a time.
@@ -53,7 +56,11 @@
 - Every change is kept at once in DATE.draft, and comes back when that day is next opened. The note's own file changes only when it's saved. Saving a draft that came back keeps the file that it replaces as a .bak.
 - If even the draft can't be written when the program ends, the note is printed.
 - The pace goes from 0.2 to 10 seconds a step, and is kept in the folder's file `pace`, in milliseconds.
-- Turning to another day saves the open note first, and stays on it if that fails. A note stays open past midnight.
+- Turning to another day saves the open note first, and stays on it if that fails.
+- When the local date has moved on, and the open note is for an earlier day, it turns to today's as Today does. It shows the letter board, and "It's a new day." comes before the turn's other notices, in place of the old notice. Days that were skipped get no file.
+- It turns only while the highlight rests, which goes on resting, or at the press that ends a rest. If the computer slept for over a minute in mid-scan and the day is due to turn, the highlight rests in place of its next step, unless he presses first.
+- It turns once for each new date, and a day that he has turned to since the date moved stays open. So does a note for the new date or a later one, on the same page. A clock that's set back turns nothing.
+- If the note can't be saved or today's can't be opened, it says why, stays on the same note and page, and keeps trying. That outranks rule 12, since nothing may be lost (rule 5).
 - On a small screen, a line of the note and the whole board always show. A notice takes the row of the pace and the count if it needs it, and one that still doesn't fit is shown in parts, five seconds each. The date is shortened, and the longest offers are cut and are named in the bottom line.
 - There's no grace after a step: a press gets the new highlight, or is ignored if the step was slow to draw. The limits that README.md gives on late presses and on a second stall are accepted, since he must never be locked out.
 - If the program stalls past the end of a step, the first press made meanwhile gets what was on the screen, and any others are ignored. If it stalled just as the screen changed, the first is ignored too, and the highlight gets a whole stop again. Keys count again within about 120 ms. They're also ignored for that long after the press that ends a rest.
