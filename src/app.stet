@@ -14,7 +14,7 @@ pub type App {
   pub readonly more_count: Size = 0,
   pub readonly scanner: Scanner<Action>,
   pub readonly pace: Pace,
-  // Stays on the screen until the next choice.
+  // Stays on the screen until the next choice, or the next day.
   pub readonly notice: Text = "",
 }
   // The board is never out of date.
@@ -35,6 +35,16 @@ pub fn App.open(edit self, take note: Note, take other_notes: Learned) {
   (@note, @other_notes) = (note, Frozen.of(other_notes))
 }
 
+// Goes back to the letters, and announces the new day ahead of any other news.
+pub fn App.start_day(edit self) {
+  scanner = Scanner.new(board.rows(:letters, @note, @other_notes.value))
+  (@page, @more_count, @scanner) = (:letters, 0, scanner)
+  news = replace(edit @notice, "It's a new day.")
+  if not news.is_empty() { @tell(news) }
+}
+
+pub fn App.clear_notice(edit self) { @notice.clear() }
+
 pub fn App.tell(edit self, news: Str) {
   if not @notice.is_empty() { @notice.push(' ') }
   @notice.add(news)
@@ -53,6 +63,10 @@ pub fn App.step(edit self) {
 
   @scanner.step()
 }
+
+pub fn App.is_resting(self) -> Bool { @scanner.highlight is :resting }
+
+pub fn App.rest(edit self) { @scanner.rest() }
 
 // The action that this press would choose, if any.
 pub spec fn App.chosen_by(self, switch: Switch) -> Action? {

@@ -1,10 +1,14 @@
-// Turns keys into presses, and the passing of time into steps of the highlight.
+// Turns keys into presses, and the passing of time into steps of the highlight and new days.
 import extra/term_ui as ui
 import extra/tui { Keystroke }
 import ./app { App }
 import ./desk { Desk }
 import ./switches { Filter, Switch }
 import ./timing { Timing }
+
+// A timer for midnight would be late after the computer had slept, so the date is polled. That also
+// redraws the title.
+const date_period = 10s
 
 pub data Keys { choose: Keystroke, back: Keystroke } where choose != back
 
@@ -30,6 +34,7 @@ pub fn Controls.handle_events(edit self, edit desk: Desk) {
   @watch_hold(:choose)
   @watch_hold(:back)
   @keep_time(edit desk.app)
+  if desk.app.is_resting() and ui.every("date", date_period) { desk.follow_date() }
 }
 
 fn Controls.press(edit self, edit desk: Desk, switch: Switch) {
@@ -55,7 +60,7 @@ fn Controls.keep_time(edit self, edit state: App) {
   claim App.step.calls.size == if Timing.on_timer returned true { 1 } else { 0 }
   claim old state.scanner.highlight is :resting or ui.after called
 
-  // No timer runs once a rest is on the screen, so the key that ends it is treated as after a
+  // No wait is timed once a rest is on the screen, so the key that ends it is treated as after a
   // stall.
   if state.scanner.highlight is :resting and @timing.is_showing() { return }
   if not ui.after("wait {@timing.number}", @timing.length) { return }

@@ -1,4 +1,5 @@
-// Joins the app to the folder: opens a day's note, and carries out the choices that need the disk.
+// Joins the app to the folder: opens a day's note, carries out the choices that need the disk, and
+// turns to each new day.
 import io
 import time { Date }
 import zone { Zone }
@@ -16,6 +17,8 @@ pub type Desk {
   folder: Folder,
   local: Frozen<Zone>,
   day: Date,
+  // The date when the day was last turned, or was found not to need turning.
+  settled_on: Date,
   // The note's file as the writer last saw it, if he has.
   file: Text? = none,
   // What the note's file said when it was last opened or saved. It's none after a save that failed,
@@ -41,6 +44,7 @@ pub fn Desk.start(folder: Folder, take local: Zone) -> Desk {
     folder,
     local: Frozen.of(local),
     day: today,
+    settled_on: today,
   }
 
   if problem is some(news) { desk.app.tell(news) }
@@ -113,6 +117,31 @@ pub fn Desk.press(edit self, switch: Switch) {
     @folder.save_pace(@app.pace) catch e { @app.tell("Can't keep this pace for next time: {e}") }
   }
 
+  @keep_draft()
+}
+
+// Turns to today's note if the date has left the open one behind. That changes the choices, so it
+// mustn't be called while a scan is under way. If it fails, the next call tries again.
+pub fn Desk.follow_date(edit self) {
+  today = @today()
+  if not @is_left_behind(today) {
+    @settled_on = today
+    return
+  }
+
+  @app.clear_notice()
+  @turn_to(today, today)
+  if @day == today {
+    @app.start_day()
+    @app.rest()
+  }
+
+  @keep_draft()
+}
+
+fn Desk.is_left_behind(self, today: Date) -> Bool { @settled_on < today and @day < today }
+
+fn Desk.keep_draft(edit self) {
   @update_draft() catch e {
     if @app.notice.is_empty() { @app.tell("Can't keep a draft: {e}") }
   }
@@ -136,17 +165,18 @@ pub fn Desk.update_draft(edit self) {
 }
 
 fn Desk.carry_out(edit self, request: Request) {
+  today = @today()
   match request {
     :save => _ = @save()
     :quit => @has_quit = @put_away()
-    :day_before => @turn_to(@day.plus_days(-1))
-    :day_after => @turn_to(@day.plus_days(1))
-    :today => @turn_to(@today())
+    :day_before => @turn_to(@day.plus_days(-1), today)
+    :day_after => @turn_to(@day.plus_days(1), today)
+    :today => @turn_to(today, today)
   }
 }
 
 // The note that's left is saved, so that the assistants don't go without it.
-fn Desk.turn_to(edit self, wanted: Date?) {
+fn Desk.turn_to(edit self, wanted: Date?, today: Date) {
   claim @day == old @day or Desk.put_away returned true
   claim @day != old @day or @saved == old @saved or @saved is none or Folder.save_note returned _
 
@@ -156,6 +186,7 @@ fn Desk.turn_to(edit self, wanted: Date?) {
   {
     @update_draft()
     @open(day)
+    @settled_on = today
   } catch e {
     @app.tell("Can't open {day}: {e}")
   }

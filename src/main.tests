@@ -4,7 +4,7 @@ import tasks
 import time
 import extra/tui
 import server/scenarios {
-  HostProcess, main_host, power_loss, read_file, run_command, start_command, write_file,
+  HostProcess, main_host, move_clock, power_loss, read_file, run_command, start_command, write_file,
 }
 
 const hold = 700ms
@@ -611,9 +611,11 @@ test "Today follows the clock if the program is left on overnight" with scenario
     var writer = Writer.start()
     writer.wait(24h)
     writer.press(" ")
+    expect writer.sees("Tuesday 2 March 2027 (today)")
+    writer.pick(["Day…", "Day before"])
     expect writer.sees("(yesterday)")
-    writer.pick(["Day…", "Today"])
-    expect writer.sees("(today)")
+    writer.pick(["Today"])
+    expect writer.sees("Tuesday 2 March 2027 (today)")
   })
 }
 
@@ -722,5 +724,157 @@ test "a dose that's changed today is the only one offered tomorrow" with scenari
     writer.back()
     writer.pick(["Lines…"])
     expect writer.lines() == "Give 6"
+  })
+}
+
+const thursday_file = "notes/2027-01-07.txt"
+const friday_file = "notes/2027-01-08.txt"
+const dose = "Give 5 ml at 8."
+
+// Takes a day of January 2027 and a time, as in "07 21:00".
+fn january(day_and_time: Str) -> Moment {
+  time.parse("2027-01-{day_and_time.replace(" ", "T")}:00Z") else panic("it isn't a time")
+}
+
+// The timers don't count the time that's skipped, just as when the computer sleeps.
+fn set_clock(day_and_time: Str) { move_clock(january(day_and_time) - Clock.now()) }
+
+fn Writer.wait_until(edit self, day_and_time: Str) { @wait(january(day_and_time) - Clock.now()) }
+
+fn Writer.start_on_thursday(at: Str = "21:00") -> Writer {
+  set_clock("07 {at}")
+  write_file(thursday_file, dose)
+  Writer.start()
+}
+
+fn file_names() -> List<Text> {
+  paths = main_host().edit_disk((edit disk) => disk.files.keys())
+  paths.filter_map(path => Text(try path.cut_text("notes/").1)).sorted()
+}
+
+test "left alone since the evening, it has the new day's note by a minute past" with scenarios {
+  with_machine(() => {
+    var writer = Writer.start_on_thursday()
+    writer.wait_until("07 23:59")
+    expect writer.sees("Thursday 7 January 2027 (today) · saved") and writer.sees(dose)
+    writer.wait_until("08 00:01")
+    expect writer.sees("Friday 8 January 2027 (today) · empty") and writer.sees("It's a new day.")
+    expect read_file(thursday_file) == dose and file_names() == ["2027-01-07.txt"]
+  })
+}
+
+test "the new day starts at the letters, and its lines come from the day before" with scenarios {
+  with_machine(files: [("notes/2027-01-06.txt", "Give 2.5 ml at 8.")], () => {
+    var writer = Writer.start_on_thursday()
+    writer.pick(["Numbers…"])
+    writer.wait_until("08 00:01")
+    expect writer.sees("Friday 8") and writer.sees("Lines…") and not writer.sees("%")
+    writer.press(" ")
+    writer.pick(["Lines…"])
+    expect writer.lines() == dose
+  })
+}
+
+test "a note that was written ahead is opened on its day" with scenarios {
+  with_machine(files: [(friday_file, "Dentist at 10.\n\nPresses saved by prediction: 6\n")], () => {
+    var writer = Writer.start_on_thursday()
+    writer.wait_until("08 00:01")
+    expect writer.sees("Friday 8 January 2027 (today) · saved")
+    expect writer.sees("Dentist at 10.▏") and writer.sees("6 presses saved")
+  })
+}
+
+test "tomorrow's note stays as it is when its day comes" with scenarios {
+  with_machine(() => {
+    var writer = Writer.start_on_thursday()
+    writer.pick(["Day…", "Day after"])
+    writer.back()
+    writer.pick(["T", "e", "a"])
+    writer.wait_until("08 00:01")
+    expect writer.sees("Friday 8 January 2027 (today) · not saved") and writer.sees("Tea▏")
+    expect not writer.sees("new day") and read_file(friday_file) is none
+    writer.press(" ")
+    writer.pick(["Undo"])
+    expect writer.sees("Te▏")
+  })
+}
+
+test "a later day's note stays open on the same page" with scenarios {
+  with_machine(() => {
+    var writer = Writer.start_on_thursday("23:50")
+    writer.pick(["Day…", "Day after", "Day after"])
+    writer.wait_until("08 00:01")
+    expect writer.sees("Saturday 9 January 2027 (tomorrow)") and writer.sees("Day before")
+  })
+}
+
+test "it turns to today from any earlier day" with scenarios {
+  with_machine(() => {
+    var writer = Writer.start_on_thursday()
+    writer.pick(["Day…", "Day before", "Day before"])
+    expect writer.sees("Tuesday 5")
+    writer.wait_until("08 00:01")
+    expect writer.sees("Friday 8 January 2027 (today)")
+  })
+}
+
+test "a day that he goes back to stays open until the date moves on again" with scenarios {
+  with_machine(() => {
+    var writer = Writer.start_on_thursday()
+    writer.wait_until("08 08:00")
+    writer.press(" ")
+    writer.pick(["Day…", "Day before"])
+    writer.wait_until("08 23:59")
+    expect writer.sees("Thursday 7 January 2027 (yesterday)")
+    writer.wait_until("09 00:01")
+    expect writer.sees("Saturday 9 January 2027 (today)")
+  })
+}
+
+test "after a sleep it turns within a minute, and the skipped days get no file" with scenarios {
+  with_machine(() => {
+    var writer = Writer.start_on_thursday()
+    writer.wait_until("07 22:00")
+
+    // Some machines' timers count a sleep, and some don't.
+    if each(false, true) { main_host().pause(83h) } else { set_clock("11 09:00") }
+    writer.wait_until("11 09:01")
+    expect writer.sees("Monday 11 January 2027 (today)") and file_names() == ["2027-01-07.txt"]
+  })
+}
+
+test "a clock that's set back turns nothing" with scenarios {
+  with_machine(() => {
+    var writer = Writer.start_on_thursday()
+    writer.wait_until("07 22:00")
+    set_clock("06 22:00")
+    writer.wait(1m)
+    expect writer.sees("Thursday 7 January 2027 (tomorrow)") and not writer.sees("new day")
+  })
+}
+
+test "the day waits for a scan to rest, and what he wrote is saved in its own day" with scenarios {
+  with_machine(files: [("notes/pace", "4000")], () => {
+    var writer = Writer.start_on_thursday("23:59")
+    writer.pick(["Numbers…", "1", "2", "3", "4"])
+    expect Clock.now() > january("08 00:00") + 20s
+    while not writer.highlight().is_empty() {
+      expect writer.sees("Thursday 7") and writer.sees("%")
+      writer.wait(1s)
+    }
+
+    writer.wait(1m)
+    expect writer.sees("Friday 8") and writer.sees("It's a new day. Saved 2027-01-07.txt.")
+    expect read_file(thursday_file) == "{dose}1234\n\nPresses saved by prediction: 0\n"
+  })
+}
+
+test "a day that he goes back to just after midnight, with no rest, stays open" with scenarios {
+  with_machine(files: [("notes/pace", "4000")], () => {
+    var writer = Writer.start_on_thursday("23:59")
+    writer.wait_until("08 00:00")
+    writer.pick(["Day…", "Day before"])
+    writer.wait(1h)
+    expect writer.sees("Wednesday 6")
   })
 }

@@ -87,6 +87,8 @@ pub fn Scanner.restart(edit self) {
   @start_at(:row(0))
 }
 
+pub fn Scanner.rest(edit self) { @start_at(:resting) }
+
 fn Scanner.start_at(edit self, highlight: Highlight) {
   require is_on(@rows, highlight)
 
