@@ -29,12 +29,20 @@ pub fn Controls.handle_events(edit self, edit desk: Desk) {
         == if switch is :choose { old @keys.choose } else { old @keys.back }
   }
 
+  was_resting = desk.app.is_resting()
   if ui.is_pressed(@keys.choose.key, mods: @keys.choose.mods) { @press(edit desk, :choose) }
   if ui.is_pressed(@keys.back.key, mods: @keys.back.mods) { @press(edit desk, :back) }
   @watch_hold(:choose)
   @watch_hold(:back)
+
+  // The press that ends a rest may come before the next poll, as when it wakes the computer.
+  if was_resting and (not desk.app.is_resting() or ui.every("date", date_period)) {
+    began = Clock.monotonic()
+    desk.follow_date()
+    @timing.on_work(Clock.monotonic() - began)
+  }
+
   @keep_time(edit desk.app)
-  if desk.app.is_resting() and ui.every("date", date_period) { desk.follow_date() }
 }
 
 fn Controls.press(edit self, edit desk: Desk, switch: Switch) {

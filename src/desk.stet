@@ -120,8 +120,8 @@ pub fn Desk.press(edit self, switch: Switch) {
   @keep_draft()
 }
 
-// Turns to today's note if the date has left the open one behind. That changes the choices, so it
-// mustn't be called while a scan is under way. If it fails, the next call tries again.
+// Turns to today's note if the date has left the open one behind. That changes the choices, so
+// call it only at rest, or before the next scan is shown. If it fails, the next call tries again.
 pub fn Desk.follow_date(edit self) {
   today = @today()
   if not @is_left_behind(today) {
@@ -129,11 +129,12 @@ pub fn Desk.follow_date(edit self) {
     return
   }
 
+  was_resting = @app.is_resting()
   @app.clear_notice()
   @turn_to(today, today)
   if @day == today {
     @app.start_day()
-    @app.rest()
+    if was_resting { @app.rest() }
   }
 
   @keep_draft()

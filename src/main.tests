@@ -4,7 +4,8 @@ import tasks
 import time
 import extra/tui
 import server/scenarios {
-  HostProcess, main_host, move_clock, power_loss, read_file, run_command, start_command, write_file,
+  HostProcess, main_host, move_clock, power_loss, read_file, run_command, set_disk_fault,
+  start_command, write_file,
 }
 
 const hold = 700ms
@@ -876,5 +877,33 @@ test "a day that he goes back to just after midnight, with no rest, stays open" 
     writer.pick(["Day…", "Day before"])
     writer.wait(1h)
     expect writer.sees("Wednesday 6")
+  })
+}
+
+test "a press that wakes the computer starts its scan on today's note" with scenarios {
+  with_machine(() => {
+    var writer = Writer.start_on_thursday()
+    writer.wait(1m)
+    set_clock("08 08:00")
+    writer.press(each(" ", "\r"))
+    expect writer.sees("Friday 8") and writer.sees("It's a new day.")
+    expect writer.highlight().first() == "Give" and writer.sees("this row")
+  })
+}
+
+test "presses that are made while a slow disk holds up the turn choose nothing" with scenarios {
+  with_machine(() => {
+    set_clock("07 21:00")
+    var writer = Writer.start("notes --hold 0s")
+    writer.pick(["T"])
+    writer.wait(1m)
+    set_clock("08 08:00")
+    set_disk_fault(:slow(1s))
+    for _ in 0..4 { writer.press(" ") }
+    while not writer.sees("Friday 8") { writer.wait(100ms) }
+    writer.wait(200ms)
+    expect writer.sees("· empty") and writer.sees("this row")
+    writer.press(" ")
+    expect writer.sees("leave the row")
   })
 }

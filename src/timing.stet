@@ -104,6 +104,12 @@ pub fn Timing.on_timer(edit self, now: Duration, chosen: Pace) -> Bool {
   false
 }
 
+// Call this when an event's work has taken this long. Keys that are being ignored couldn't be read
+// meanwhile, so that time doesn't count. Any other wait sees it as a stall.
+pub fn Timing.on_work(edit self, taken: Duration) {
+  if @wait is :unsure { @length += taken }
+}
+
 fn Timing.is_drawing(self) -> Bool { @wait is :drawing_step | :drawing_press }
 
 fn Timing.lateness(self, now: Duration) -> Duration { now - @began - @length }
