@@ -10,12 +10,21 @@ import ./timing { Timing }
 // redraws the title.
 const date_period = 10s
 
+// No step is this late unless the computer has slept. It's the time that the day has to turn in.
+const shortest_sleep = 1m
+
 pub data Keys { choose: Keystroke, back: Keystroke } where choose != back
 
-pub type Controls { pub readonly keys: Keys, filter: Filter, timing: Timing }
+pub type Controls {
+  pub readonly keys: Keys,
+  filter: Filter,
+  timing: Timing,
+  // The time of the last key or step, by the clock that goes on while the computer sleeps.
+  last_awake: Moment,
+}
 
 pub fn Controls.new(keys: Keys, hold: Duration) -> Controls {
-  Controls { keys, filter: Filter.new(hold), timing: Timing.new(hold) }
+  Controls { keys, filter: Filter.new(hold), timing: Timing.new(hold), last_awake: Clock.now() }
 }
 
 pub fn Controls.handle_events(edit self, edit desk: Desk) {
@@ -42,7 +51,7 @@ pub fn Controls.handle_events(edit self, edit desk: Desk) {
     @timing.on_work(Clock.monotonic() - began)
   }
 
-  @keep_time(edit desk.app)
+  @keep_time(edit desk)
 }
 
 fn Controls.press(edit self, edit desk: Desk, switch: Switch) {
@@ -51,6 +60,7 @@ fn Controls.press(edit self, edit desk: Desk, switch: Switch) {
     == if Filter.is_new_press returned true and Timing.on_key returned true { 1 } else { 0 }
 
   now = ui.elapsed()
+  @last_awake = Clock.now()
   is_new = @filter.is_new_press(switch, now)
   is_trusted = @timing.on_key(now)
   if is_new and is_trusted { desk.press(switch) }
@@ -62,15 +72,31 @@ fn Controls.watch_hold(edit self, switch: Switch) {
   if ui.after(timer.name, timer.length) { @filter.on_timer(switch, ui.elapsed()) }
 }
 
-fn Controls.keep_time(edit self, edit state: App) {
-  // Each timer that fires is passed on, and the highlight steps just when that says to.
+fn Controls.keep_time(edit self, edit desk: Desk) {
+  // Each timer that fires is passed on, and the highlight moves just when that says to. It steps,
+  // unless the computer has slept into a new day.
   claim after ui.after(_, _) returned true { Timing.on_timer called }
-  claim App.step.calls.size == if Timing.on_timer returned true { 1 } else { 0 }
-  claim old state.scanner.highlight is :resting or ui.after called
+  claim App.step.calls.size + App.rest.calls.size
+    == if Timing.on_timer returned true { 1 } else { 0 }
+  claim before App.rest(_) {
+    Controls.has_slept returned true and Desk.is_turn_due returned true
+  }
+
+  claim old desk.app.scanner.highlight is :resting or ui.after called
 
   // No wait is timed once a rest is on the screen, so the key that ends it is treated as after a
   // stall.
-  if state.scanner.highlight is :resting and @timing.is_showing() { return }
+  if desk.app.is_resting() and @timing.is_showing() { return }
   if not ui.after("wait {@timing.number}", @timing.length) { return }
-  if @timing.on_timer(ui.elapsed(), state.pace) { state.step() }
+  if not @timing.on_timer(ui.elapsed(), desk.app.pace) { return }
+
+  // A scan from before a sleep could run for minutes, and invite him to write in the old note.
+  now = Clock.now()
+  if @has_slept(now) and desk.is_turn_due() { desk.app.rest() } else { desk.app.step() }
+  @last_awake = now
+}
+
+// The first stop after a key is longer by the hold.
+fn Controls.has_slept(self, now: Moment) -> Bool {
+  now - @last_awake > shortest_sleep + @filter.hold
 }

@@ -140,6 +140,8 @@ pub fn Desk.follow_date(edit self) {
   @keep_draft()
 }
 
+pub fn Desk.is_turn_due(self) -> Bool { @is_left_behind(@today()) }
+
 fn Desk.is_left_behind(self, today: Date) -> Bool { @settled_on < today and @day < today }
 
 fn Desk.keep_draft(edit self) {

@@ -907,3 +907,28 @@ test "presses that are made while a slow disk holds up the turn choose nothing" 
     expect writer.sees("leave the row")
   })
 }
+
+test "a slow scan that the computer slept in doesn't hold up the new day" with scenarios {
+  with_machine(files: [("notes/pace", "10000")], () => {
+    var writer = Writer.start_on_thursday()
+    if each(false, true) { writer.press_at("a") }
+    if each(false, true) { main_host().pause(11h) } else { set_clock("08 08:00") }
+    writer.wait_until("08 08:01")
+    expect writer.sees("Friday 8") and read_file(thursday_file) == dose
+  })
+}
+
+test "a scan carries on after a sleep if the day isn't due to turn, or he presses" with scenarios {
+  with_machine(files: [("notes/pace", "10000")], () => {
+    var writer = Writer.start_on_thursday()
+    if each(false, true) {
+      set_clock("07 23:00")
+    } else {
+      set_clock("08 08:00")
+      writer.press("\r")
+    }
+
+    writer.pick(["!"])
+    expect writer.sees("Thursday 7") and writer.sees("at 8.!▏")
+  })
+}
