@@ -69,9 +69,22 @@ fn Folder.note_bytes(self, day: Date) -> List<u8> {
 fn Folder.keep_copy(self, day: Date, contents: [u8]) -> Text {
   var number = 1
   while io.exists("{@path}/{day}.{number}.bak") { number += 1 }
+
+  // A turn to a new day that fails is tried again and again, and mustn't fill the folder.
+  last = "{day}.{number - 1}.bak"
+  if number > 1 and @has_file(last, contents) {
+    io.sync_parent("{@path}/{last}")
+    return last
+  }
+
   name = "{day}.{number}.bak"
   io.save_new("{@path}/{name}", contents)
   name
+}
+
+// A file that can't be read is no use as a copy.
+fn Folder.has_file(self, name: Str, contents: [u8]) -> Bool {
+  (io.read("{@path}/{name}") == contents) catch _ { false }
 }
 
 pub fn Folder.read_pace(self) -> Pace {

@@ -932,3 +932,59 @@ test "a scan carries on after a sleep if the day isn't due to turn, or he presse
     expect writer.sees("Thursday 7") and writer.sees("at 8.!▏")
   })
 }
+
+test "a note that can't be saved stays open at midnight, until it can be" with scenarios {
+  with_machine(() => {
+    var writer = Writer.start_on_thursday("23:50")
+    main_host().edit_disk((edit disk) => disk.free_bytes = 0)
+    writer.pick(["Numbers…", "1"])
+    writer.wait_until("08 00:10")
+    expect writer.sees("Thursday 7 January 2027 (yesterday) · not saved") and writer.sees("8.1▏")
+    expect writer.pane.frame(0).text().count("NOT SAVED") == 1 and not writer.sees("new day")
+    writer.press(" ")
+    writer.pick(["2"])
+
+    main_host().edit_disk((edit disk) => disk.free_bytes = 1 << 30)
+    writer.wait(1m)
+    expect writer.sees("Friday 8") and writer.sees("It's a new day.") and not writer.sees("NOT")
+    expect read_file(thursday_file) == "{dose}12\n\nPresses saved by prediction: 0\n"
+    expect file_names() == ["2027-01-07.txt"]
+  })
+}
+
+test "while today's note can't be read it says so, and sets the old one aside once" with scenarios {
+  with_machine(files: [(friday_file, [0xff])], () => {
+    var writer = Writer.start_on_thursday("23:50")
+    write_file(thursday_file, "Done. Jo")
+    writer.wait_until("08 00:10")
+    expect writer.sees("Thursday 7") and writer.sees("open 2027-01-08") and writer.sees("UTF-8")
+    expect file_names() == ["2027-01-07.1.bak", "2027-01-07.txt", "2027-01-08.txt"]
+
+    write_file(friday_file, "Tea")
+    writer.wait(1m)
+    expect writer.sees("Tea▏") and writer.sees("It's a new day. Someone changed")
+    expect read_file(thursday_file) == "Done. Jo"
+    expect read_file("notes/2027-01-07.1.bak") == "{dose}\n\nPresses saved by prediction: 0\n"
+  })
+}
+
+test "whatever fails as the day turns, what he wrote is kept, and it turns in the end"
+    with scenarios {
+  with_machine(() => {
+    var writer = Writer.start_on_thursday()
+    writer.pick(["!"])
+    writer.wait(1m)
+    set_clock("08 00:00")
+    simulate(() => writer.wait(20s))
+
+    if writer.process.exit_code() is none {
+      writer.wait(1m)
+      expect writer.sees("Friday 8")
+      expect read_file(thursday_file) == "{dose}!\n\nPresses saved by prediction: 0\n"
+    }
+
+    power_loss()
+    kept = read_file("notes/2027-01-07.draft") else read_file(thursday_file)
+    expect kept == "{dose}!\n\nPresses saved by prediction: 0\n" and read_file(friday_file) is none
+  })
+}
