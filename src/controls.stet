@@ -38,6 +38,16 @@ pub fn Controls.handle_events(edit self, edit desk: Desk) {
         == if switch is :choose { old @keys.choose } else { old @keys.back }
   }
 
+  // The day never turns in a scan that's been shown. At rest a timer is always set for it, and the
+  // press that ends a rest looks at the date too.
+  claim if Desk.follow_date called { old desk.app.scanner.highlight is :resting }
+  claim if old desk.app.scanner.highlight is :resting {
+    Desk.follow_date called or (desk.app.scanner.highlight is :resting and ui.every called)
+  }
+
+  claim after ui.every(_, _) returned true { Desk.follow_date called }
+  claim before ui.every(_, period) { period < 1m }
+
   was_resting = desk.app.is_resting()
   if ui.is_pressed(@keys.choose.key, mods: @keys.choose.mods) { @press(edit desk, :choose) }
   if ui.is_pressed(@keys.back.key, mods: @keys.back.mods) { @press(edit desk, :back) }

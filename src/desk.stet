@@ -123,6 +123,35 @@ pub fn Desk.press(edit self, switch: Switch) {
 // Turns to today's note if the date has left the open one behind. That changes the choices, so
 // call it only at rest, or before the next scan is shown. If it fails, the next call tries again.
 pub fn Desk.follow_date(edit self) {
+  // It only ever turns to today, from an earlier day, and when the date has moved on.
+  claim Desk.today.calls.size == 1
+  claim after Desk.today(_) returned today {
+    @day == old @day or (@day == today and old @day < today and old @settled_on < today)
+  }
+
+  // When it should turn, it does, unless the disk won't let it. Then it's still due.
+  claim after Desk.today(_) returned today {
+    if old @day < today and old @settled_on < today {
+      if Desk.put_away returned true and Desk.open returned _ {
+        @day == today and @settled_on == today
+      } else {
+        @day == old @day and @settled_on == old @settled_on and Desk.put_away called
+      }
+    } else {
+      identical(self, Desk { ..old self, settled_on: today })
+    }
+  }
+
+  // It leaves a note only once that's put away, and otherwise doesn't touch it.
+  claim if @day == old @day {
+    identical(@app.note, old @app.note) and @app.page == old @app.page
+  } else {
+    Desk.put_away returned true and @app.page == :letters
+  }
+
+  claim @day != old @day or @saved == old @saved or @saved is none or Folder.save_note returned _
+  claim @app.is_resting() == (old @app).is_resting()
+
   today = @today()
   if not @is_left_behind(today) {
     @settled_on = today
@@ -265,6 +294,7 @@ fn Desk.put_away(edit self) -> Bool {
 
   // Changes that he hasn't saved always go in the note's own file.
   claim if result { (old self).is_saved() or Folder.save_note returned _ }
+  claim @saved == old @saved or @saved is none or Folder.save_note returned _
 
   if not @is_saved() { return @save() }
   if @app.note.marks.is_empty() { return true }

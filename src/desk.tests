@@ -1,4 +1,5 @@
 // Runs of writing over several days, compared with what the writer last saw in each day's note.
+import clock { FakeClock }
 import io
 import system { FakeDisk }
 import tasks
@@ -101,5 +102,45 @@ test "whoever changes the files, the program loses nobody's writing" (events: Ev
     // Once he has seen their version, it's his to change.
     theirs.retain((_, text) => text != desk.app.note.text())
     for _, text in theirs { expect is_in_folder(text) }
+  }
+}
+
+// The clock moves by up to five days, either way.
+type Happening = writer(Deed) | clock_moves(hours: i8) | date_is_polled | night_passes
+type Happenings = List<Happening> where it.size <= 30
+
+test "however the clock moves, it turns when the date moves on, and only to today" (
+  happenings: Happenings,
+) with Clock = FakeClock.new() {
+  var desk = started(), last_date = desk.today(), notes = Map<Date, Text>()
+  for happening in happenings {
+    before = desk.day
+    match happening {
+      :writer(deed) => {
+        desk.perform(deed)
+        if deed is :day_before | :day_after | :restart | :restart_next_day {
+          last_date = desk.today()
+        }
+      }
+      :clock_moves(hours) => Clock.ms += (1h * Int(hours)).ms()
+      :date_is_polled => {
+        today = desk.today()
+        desk.follow_date()
+        expect desk.day == if today > last_date { max(before, today) } else { before }
+        last_date = today
+      }
+      :night_passes => {
+        desk.follow_date()
+        evening = desk.day
+        Clock.ms += 24h.ms()
+        desk.follow_date()
+        expect desk.day == max(evening, desk.today())
+        last_date = desk.today()
+      }
+    }
+
+    // Each day has what he left in it.
+    expect desk.app.note.text() == (notes.get(desk.day) else "") or happening is :writer(_)
+    notes[desk.day] = desk.app.note.text()
   }
 }
