@@ -63,4 +63,4 @@
 - If the note can't be saved or today's can't be opened, it says why, stays on the same note and page, and keeps trying. That outranks rule 12, since nothing may be lost (rule 5).
 - On a small screen, a line of the note and the whole board always show. A notice takes the row of the pace and the count if it needs it, and one that still doesn't fit is shown in parts, five seconds each. The date is shortened, and the longest offers are cut and are named in the bottom line.
 - There's no grace after a step: a press gets the new highlight, or is ignored if the step was slow to draw. The limits that README.md gives on late presses and on a second stall are accepted, since he must never be locked out.
-- If the program stalls past the end of a step, the first press made meanwhile gets what was on the screen, and any others are ignored. If it stalled just as the screen changed, the first is ignored too, and the highlight gets a whole stop again. Keys count again within about 120 ms. They're also ignored for that long after the press that ends a rest.
+- If the program stalls past the end of a step, the first press made meanwhile gets what was on the screen, and any others are ignored. If it stalled just as the screen changed, the first is ignored too, and the highlight gets a whole stop again. Keys count again within about 120 ms. They're also ignored for that long after the press that ends a rest, and after the day has turned at that press.
