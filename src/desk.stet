@@ -142,6 +142,8 @@ pub fn Desk.follow_date(edit self) {
     }
   }
 
+  claim not Desk.put_away returned true or Desk.open called or Desk.update_draft failed
+
   // It leaves a note only once that's put away, and otherwise doesn't touch it.
   claim if @day == old @day {
     identical(@app.note, old @app.note) and @app.page == old @app.page
