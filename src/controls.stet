@@ -56,9 +56,8 @@ pub fn Controls.handle_events(edit self, edit desk: Desk) {
 
   // The press that ends a rest may come before the next poll, as when it wakes the computer.
   if was_resting and (not desk.app.is_resting() or ui.every("date", date_period)) {
-    began = Clock.monotonic()
     desk.follow_date()
-    @timing.on_work(Clock.monotonic() - began)
+    @timing.on_work(ui.elapsed())
   }
 
   @keep_time(edit desk)

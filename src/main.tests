@@ -908,6 +908,40 @@ test "presses that are made while a slow disk holds up the turn choose nothing" 
   })
 }
 
+// Runs the editor as main does, but the frame that turns the day takes a second longer once its
+// events have been handled. With years of notes, that's when the old day's counts are freed.
+fn run_with_slow_turn() -> u8 {
+  io.make_folders("notes")
+  keys = Keys { choose: key_names.read("space"), back: key_names.read("enter") }
+  opened = Desk.start(Folder.new("notes"), zone.local(system.time_zone()))
+  var state = State { desk: opened, controls: Controls.new(keys, 0s) }
+  _ = terminal.full_screen(time_to_stop, screen => with ScreenIo = screen.io() {
+    ui.run(edit state, ui.Options {}, (edit draft, edit provider) => with ui.View = edit provider {
+      was_due = draft.desk.is_turn_due()
+      draft.controls.handle_events(edit draft.desk)
+      if was_due and not draft.desk.is_turn_due() { _ = tasks.sleep(1s) }
+      view.show(draft.desk.app, draft.desk.title(), draft.controls.keys)
+    })
+  })
+
+  0
+}
+
+test "presses that are made while the new day is slow to draw choose nothing" with scenarios {
+  scenarios.run(() => run_with_slow_turn() catch _ { 1 }, autostart: false, () => {
+    set_clock("07 21:00")
+    var writer = Writer.start("")
+    writer.wait(1m)
+    set_clock("08 08:00")
+    for _ in 0..4 { writer.press(" ") }
+    expect writer.sees("Thursday 7")
+    writer.wait(800ms)
+    expect writer.sees("Friday 8") and writer.sees("· empty") and writer.sees("this row")
+    writer.press(" ")
+    expect writer.sees("leave the row")
+  })
+}
+
 test "a slow scan that the computer slept in doesn't hold up the new day" with scenarios {
   with_machine(files: [("notes/pace", "10000")], () => {
     var writer = Writer.start_on_thursday()

@@ -25,6 +25,8 @@ table Wait      | slack: Duration | timers_left: Int {
   catching_up   | 2ms             | 1
   // It stalled as the screen changed, so nobody can tell what a key that's waiting was meant for.
   unsure        | 0ms             | 4
+  // It's unsure, but can't read the keys that are waiting until some work is done and drawn.
+  drawing_work  | 0ms             | 5
 }
 
 pub type Timing {
@@ -46,11 +48,16 @@ pub fn Timing.is_showing(self) -> Bool { @wait is :showing }
 pub fn Timing.on_key(edit self, now: Duration) -> Bool {
   // A key is ignored only after a stall, and always if the screen may have changed in that stall.
   claim result
-    == not (old @wait is :unsure or ((old self).is_drawing() and (old self).has_stalled(now)))
-  claim if (old self).has_stalled(now) or old @wait is :catching_up | :unsure { @wait is :unsure }
+    == not (old @wait is :unsure | :drawing_work
+      or ((old self).is_drawing() and (old self).has_stalled(now)))
+  claim if old @wait is :drawing_work {
+    @wait is :drawing_work
+  } else if (old self).has_stalled(now) or old @wait is :catching_up | :unsure {
+    @wait is :unsure
+  }
 
   @is_after_key = true
-  if @wait is :unsure { return false }
+  if @wait is :unsure | :drawing_work { return false }
 
   has_stalled = @has_stalled(now)
   is_trusted = not (has_stalled and @is_drawing())
@@ -73,13 +80,20 @@ pub fn Timing.on_timer(edit self, now: Duration, chosen: Pace) -> Bool {
   claim if (old self).has_stalled(now) and (result or (old self).is_drawing()) { @wait is :unsure }
 
   // Keys are ignored only after a stall, and only for one short wait.
+  claim @wait is not :drawing_work
   claim if @wait is :unsure {
-    (old self).has_stalled(now) and old @wait is not :unsure and @length <= 120ms
+    ((old self).has_stalled(now) or old @wait is :drawing_work)
+      and old @wait is not :unsure
+      and @length <= 120ms
   }
+
+  // However long the work took, all of that wait comes after it.
+  claim if old @wait is :drawing_work { @wait is :unsure and @began == now and @length == 120ms }
 
   has_stalled = @has_stalled(now)
   time_to_read = catch_up(@lateness(now))
   match @wait {
+    :drawing_work => @start(:unsure, now, longest_catch_up)
     :drawing_step | :drawing_press if has_stalled => @start(:unsure, now, time_to_read)
     :drawing_step | :drawing_press | :unsure => {
       // A switch doesn't count during the hold, so the first choice gets that much longer.
@@ -104,10 +118,17 @@ pub fn Timing.on_timer(edit self, now: Duration, chosen: Pace) -> Bool {
   false
 }
 
-// Call this when an event's work has taken this long. Keys that are being ignored couldn't be read
-// meanwhile, so that time doesn't count. Any other wait sees it as a stall.
-pub fn Timing.on_work(edit self, taken: Duration) {
-  if @wait is :unsure { @length += taken }
+// Call this when an event may take long. If keys are being ignored, that wait starts again once the
+// event has been drawn. Any other wait sees it as a stall. Timing the work wouldn't do, since the
+// state that it replaced is freed only after the view returns.
+pub fn Timing.on_work(edit self, now: Duration) {
+  claim if old @wait is :unsure {
+    @wait is :drawing_work and @length == 1ms
+  } else {
+    identical(self, old self)
+  }
+
+  if @wait is :unsure { @start(:drawing_work, now, time_to_draw) }
 }
 
 fn Timing.is_drawing(self) -> Bool { @wait is :drawing_step | :drawing_press }

@@ -64,3 +64,14 @@ test "however long a step takes to draw, past 3 ms, a key that waited is ignored
   ready = drawn + timing.length
   expect timing.length <= 120ms and not timing.on_timer(ready, 1000) and timing.on_key(ready)
 }
+
+test "however long the day takes to turn, the keys that waited are ignored" (ms: SlowFrameMs) {
+  var timing = Timing.new(0s)
+  expect not timing.on_timer(1ms, 1000) and timing.on_key(1m)
+  timing.on_work(1m)
+  drawn = 1m + 1ms * ms
+  if each(false, true) { expect not timing.on_key(drawn) }
+  expect not timing.on_timer(drawn, 1000) and not timing.on_key(drawn)
+  expect timing.length == 120ms
+  expect not timing.on_timer(drawn + 120ms, 1000) and timing.on_key(drawn + 120ms)
+}
