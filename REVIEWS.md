@@ -49,3 +49,11 @@ These follow the written rules, or no rule covers them, but each could hurt him.
 - **Ctrl-C can lose a note that's called saved.** He saves, someone removes the file, and the title still says "saved". After Ctrl-C the text is in no file and isn't printed.
 - **A private note's copies aren't private.** With the note's file at mode 600, its draft and its .bak are made at 644, under the usual umask.
 - **A pasted note brings its count.** If a whole saved note is pasted below another's count of 6, its own count of 40 becomes the note's. "Presses saved by prediction: 6" becomes text, and is offered in Lines… the next day.
+
+### Found by the gate, and fixed
+**5. Presses that waited while the day turned could write a word.**
+- Input: ten years of notes, `--hold 0s` and a busy machine. Just after midnight, press four times at rest, 20 ms apart, as test/new_day.py does.
+- Right: the first press turns the day, and the others are ignored, by rule 2.
+- Seen: a predicted word that was never shown was written in today's note, in 12 of 24 runs with eight copies running at once.
+
+The review couldn't land while that script failed, so this one was fixed, in a commit of its own. Bugs 1 to 4 are still open.
