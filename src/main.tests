@@ -1022,3 +1022,38 @@ test "whatever fails as the day turns, what he wrote is kept, and it turns in th
     expect kept == "{dose}!\n\nPresses saved by prediction: 0\n" and read_file(friday_file) is none
   })
 }
+
+const wednesday_file = "notes/2027-01-06.txt"
+const corrected = "Give 2.5 ml at 8."
+
+test "Lines… offers a dose as it was corrected, and writes that" with scenarios {
+  with_machine(files: [(wednesday_file, dose)], () => {
+    set_clock("07 09:00")
+    var writer = Writer.start()
+    writer.pick(["Lines…"])
+    expect writer.lines() == dose
+    writer.back()
+    write_file(wednesday_file, corrected)
+    writer.pick(["Lines…"])
+    expect writer.lines() == corrected
+    writer.pick([corrected])
+    expect read_file("notes/2027-01-07.draft")
+      == "{corrected}\n\n\nPresses saved by prediction: 34\n"
+    writer.pick(["Undo"])
+    expect writer.sees("· empty") and writer.lines() == corrected
+  })
+}
+
+test "Lines… follows a note that's added, and then can't be read" with scenarios {
+  with_machine(files: [("notes/2027-01-05.txt", "{dose}\nCall Tom.")], () => {
+    set_clock("07 09:00")
+    var writer = Writer.start()
+    write_file(wednesday_file, corrected)
+    writer.pick(["Lines…"])
+    expect writer.lines() == "{corrected} | Call Tom."
+    writer.back()
+    write_file(wednesday_file, [0xff])
+    writer.pick(["Lines…"])
+    expect writer.lines() == "Call Tom." and writer.sees("Can't read 2027-01-06.txt")
+  })
+}
