@@ -4,6 +4,7 @@ import io
 import system { FakeDisk }
 import tasks
 import ./board { Action }
+import ./lines { History }
 import ./predictor { Counts }
 
 with Fs, Disk, FileInfo, FileControl = FakeDisk.new()
@@ -142,5 +143,62 @@ test "however the clock moves, it turns when the date moves on, and only to toda
     // Each day has what he left in it.
     expect desk.app.note.text() == (notes.get(desk.day) else "") or happening is :writer(_)
     notes[desk.day] = desk.app.note.text()
+  }
+}
+
+type DaysAgo = Int where 1 <= it <= 3
+type Writing = dose(u8) | other_line | not_utf8 | removed
+type Visit { days_ago: DaysAgo, is_draft: Bool, writing: Writing }
+type Moves = List<Move> where it.size <= 20
+type Move = assistant(Visit) | opens_lines | opens_lines_with_folder_away | night_passes
+
+fn Visit.carry_out(self, open_day: Date) {
+  day = open_day.plus_days(-@days_ago) else panic("it's in the calendar")
+  path: Path = "notes/{day}.{if @is_draft { "draft" } else { "txt" }}"
+  match @writing {
+    :dose(ml) => io.save(path, "Give {ml} ml.")
+    :other_line => io.save(path, "Call Tom.")
+    :not_utf8 => io.save(path, [0xff])
+    :removed => io.remove(path)
+  }
+}
+
+// Returns the lines for an empty note, from the files of the 30 days before it as they are now.
+fn lines_in_folder(open_day: Date) -> List<Text> {
+  var notes = List<Text?>()
+  for days_ago in 1..=30 {
+    day = open_day.plus_days(-days_ago) else panic("it's in the calendar")
+    path: Path = "notes/{day}.{if io.exists("notes/{day}.draft") { "draft" } else { "txt" }}"
+    if io.exists(path) {
+      notes.push(io.read_text(path) catch _ { none })
+    }
+  }
+
+  History.new(notes).offers([], 0)
+}
+
+fn Desk.open_lines(edit self) -> List<Text> {
+  @pick([:turn_to(:lines)])
+  @app.scanner.rows.filter_map(row => {
+    if row[0] is :change(:write_line(line)) { some(copy line) } else { none }
+  })
+}
+
+test "whatever becomes of the earlier notes, Lines… opens on what they say now" (moves: Moves) {
+  var desk = started()
+  for move in moves {
+    match move {
+      :assistant(visit) => visit.carry_out(desk.day)
+      :opens_lines => expect desk.open_lines() == lines_in_folder(desk.day)
+      :opens_lines_with_folder_away => {
+        io.rename("notes", "away")
+        expect desk.open_lines().is_empty() and desk.app.notice.contains("Can't read")
+        io.rename("away", "notes")
+      }
+      :night_passes => {
+        _ = tasks.sleep(24h)
+        desk.follow_date()
+      }
+    }
   }
 }
