@@ -18,6 +18,7 @@
 11. I can reach every line on offer with my two switches.
 12. If I leave it running overnight, I find today's note in the morning.
 13. By itself it only ever turns to today, and only from an earlier day.
+14. When I open Lines…, I'm never offered a dose that the latest note with that line no longer has.
 
 ## Other rules
 - A word is letters with their accents, and digits and other numbers such as ½. An apostrophe or a hyphen inside it belongs to it, and so does . , : or / between digits, so 2.5 and 8:30 are one word each.
@@ -34,6 +35,7 @@
 - A predicted word comes with a space. Closing punctuation, an apostrophe or a new line takes the place of that space, and so does / or - if there's a digit just before it. Nothing takes the place of a space inside a chosen line.
 - A word that's chosen in mid-word replaces only what's before the cursor, since that's how he puts one word in front of another.
 - Lines come from the 30 latest notes that are dated before the open day, with a draft in place of its day's file. An empty or unreadable note is one of the 30. Blank lines, the count and spaces at a line's ends are ignored.
+- Those notes are read each time he opens Lines…, and any that can't be read is named. If the folder can't be read, it says so and offers no lines.
 - Lines that differ only in case or in their numbers are versions of one line. Only the versions in the latest of those notes that has any are offered, each once and exactly as written there.
 - Behind one of those notes that can't be read, older lines with a number are withheld, since it may have changed a dose. Lines with no number are still offered.
 - A version is left out once the open note has it as often as that note does, or has as many versions of that line in all. The line that the cursor is on counts too. "give 5 ml" is another version of "Give 5 ml", so it counts only toward the versions in all.

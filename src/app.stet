@@ -1,6 +1,7 @@
 // What the two switches and the passing of time do. This module has no screen, clock or files.
 import ./board { Action, Page, Request }
 import ./learned { Learned }
+import ./lines { History }
 import ./note { Note }
 import ./pace { Pace }
 import ./scanner { Scanner }
@@ -33,6 +34,13 @@ pub fn App.new(
 pub fn App.open(edit self, take note: Note, take other_notes: Learned) {
   @scanner = Scanner.new(board.rows(@page, note, other_notes, @more_count))
   (@note, @other_notes) = (note, Frozen.of(other_notes))
+}
+
+// Offers these lines from now on. That changes the choices, so it starts a new scan.
+pub fn App.offer_lines(edit self, take lines: History) {
+  other_notes = Learned { words: @other_notes.words, lines }
+  @scanner = Scanner.new(board.rows(@page, @note, other_notes, @more_count))
+  @other_notes = Frozen.of(other_notes)
 }
 
 // Goes back to the letters, and announces the new day ahead of any other news.

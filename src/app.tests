@@ -9,7 +9,7 @@ fn new_app(text: Str = "") -> App { app_for(Note.new(text)) }
 fn app_for(opened: Note) -> App {
   var counts = Counts.new()
   counts.learn(earlier.char_list())
-  App.new(opened, Learned { words: counts, lines: History.new([earlier]) })
+  App.new(opened, Learned { words: Frozen.of(counts), lines: History.new([earlier]) })
 }
 
 // Makes a choice as the writer would, by waiting and pressing.
@@ -187,7 +187,7 @@ test "after any erasing, the count is for the writing that's left" (strokes: Lis
 fn app_with_doses(text: Str) -> App {
   var counts = Counts.new()
   counts.learn("Give 2.5 ml.\n5 drops.\nWait 10 minutes.\nTake 1 tablet.".char_list())
-  App.new(Note.new(text), Learned { words: counts })
+  App.new(Note.new(text), Learned { words: Frozen.of(counts) })
 }
 
 fn App.offers(self) -> List<Text> {

@@ -92,7 +92,7 @@ pub fn rows(
   }
 
   // The predicted words are the first row, in their order.
-  spec offers = predictor.predict(other_notes.words, note.chars(), note.cursor)
+  spec offers = predictor.predict(other_notes.words.value, note.chars(), note.cursor)
   claim if page is :letters and not offers.is_empty() {
     result[0].size == offers.size
       and every at, word in offers { result[0][at] == :change(:complete(note.in_case(word))) }
@@ -115,7 +115,7 @@ pub fn rows(
   }
 
   match page {
-    :letters => word_rows(note, other_notes.words)
+    :letters => word_rows(note, other_notes.words.value)
       + letter_rows.map(row => characters(row))
       + [editing_row + [:turn_to(:numbers), :turn_to(:moves)], file_row]
     :numbers => number_rows.map(row => characters(row)) + [editing_row]

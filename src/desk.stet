@@ -7,6 +7,7 @@ import ./app { App }
 import ./board { Request }
 import ./folder { Folder }
 import ./learned { Learned }
+import ./lines { History }
 import ./note { Note }
 import ./note_file { Contents }
 import ./pace
@@ -60,10 +61,10 @@ fn Desk.open(edit self, day: Date) {
   saved = note_file.decode(file else "")
   recovered = @folder.read_draft(day).map(text => note_file.decode(text))
   contents = recovered else saved
-  (other_notes, unreadable) = @folder.learn_other_notes(day)
+  (words, unreadable) = @folder.learn_words(day)
   other_drafts = @folder.other_drafts(day)
 
-  @app.open(Note.new(contents.text, contents.presses_saved), other_notes)
+  @app.open(Note.new(contents.text, contents.presses_saved), Learned { words: Frozen.of(words) })
   @day = day
   @draft = if recovered is some(found) { :holds(found) } else { :absent }
 
@@ -76,7 +77,22 @@ fn Desk.open(edit self, day: Date) {
     @app.tell("Still not saved: {listed(other_drafts.map(other => "{other}"))}.")
   }
 
-  if not unreadable.is_empty() { @app.tell("Can't read {listed(unreadable)} for prediction.") }
+  @tell_unreadable(unreadable)
+}
+
+// Someone may have corrected a dose at any time, so the lines are read whenever their page opens.
+fn Desk.read_lines(edit self) {
+  (lines, unreadable) = @folder.read_lines(@day) catch e {
+    @app.offer_lines(History.new())
+    return @app.tell("Can't read the earlier notes: {e}")
+  }
+
+  @app.offer_lines(lines)
+  @tell_unreadable(unreadable)
+}
+
+fn Desk.tell_unreadable(edit self, names: [Text]) {
+  if not names.is_empty() { @app.tell("Can't read {listed(names)} for prediction.") }
 }
 
 // A long list would crowd out the note.
@@ -111,8 +127,20 @@ pub fn Desk.press(edit self, switch: Switch) {
   // A note isn't marked as saved unless a save has succeeded.
   claim @day != old @day or @saved == old @saved or @saved is none or Folder.save_note returned _
 
-  pace_before = @app.pace
+  // The page of lines opens on the notes that this press has read, or else on none.
+  claim if @app.page is :lines and old @app.page is not :lines {
+    (last Folder.read_lines(_, day) returned found
+        and day == @day
+        and identical(@app.other_notes.lines, found.0))
+      or (Folder.read_lines failed and identical(@app.other_notes.lines, History.new()))
+  }
+
+  // No other press reads them, so the choices don't move once they've been shown.
+  claim if Folder.read_lines called { chosen is some(:turn_to(:lines)) }
+
+  (page_before, pace_before) = (@app.page, @app.pace)
   if @app.press(switch) is some(request) { @carry_out(request) }
+  if @app.page is :lines and page_before is not :lines { @read_lines() }
   if @app.pace != pace_before {
     @folder.save_pace(@app.pace) catch e { @app.tell("Can't keep this pace for next time: {e}") }
   }

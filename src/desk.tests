@@ -59,7 +59,7 @@ test "the offers come from each note as the writer left it, saved or not" (deeds
     }
 
     expect desk.app.scanner.rows
-      == board.rows(desk.app.page, desk.app.note, Learned { words: others })
+      == board.rows(desk.app.page, desk.app.note, Learned { words: Frozen.of(others) })
   }
 }
 

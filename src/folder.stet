@@ -2,7 +2,6 @@
 // beside it, so that the assistants never read half an instruction.
 import io
 import time { Date }
-import ./learned { Learned }
 import ./lines { History }
 import ./note_file { Contents }
 import ./pace { Pace }
@@ -94,26 +93,37 @@ pub fn Folder.read_pace(self) -> Pace {
 
 pub fn Folder.save_pace(self, chosen: Pace) { io.save("{@path}/pace", "{chosen}\n") }
 
-// Learns the words of every note but this day's, which is counted as it's edited, and the lines of
-// the latest before it. A file that can't be read mustn't stop the writing, so it's only named in
-// the list that's returned.
-pub fn Folder.learn_other_notes(self, day: Date) -> (Learned, List<Text>) {
-  names = @other_notes(day)
-  latest = latest_before(day, names)
+// Learns the words of every note but this day's, which is counted as it's edited. A file that can't
+// be read mustn't stop the writing, so it's only named in the list that's returned.
+pub fn Folder.learn_words(self, day: Date) -> (Counts, List<Text>) {
   var counts = Counts.new(), unreadable = List<Text>()
-  var latest_texts = List<Text?>.filled(latest.size, none)
-  for name in names {
-    file = io.read_text("{@path}/{name}") catch _ {
+  for name in @other_notes(day) {
+    if @text_in(name) is some(text) {
+      counts.learn(text.char_list())
+    } else {
       unreadable.push(name)
-      continue
     }
-
-    text = note_file.decode(file).text
-    counts.learn(text.char_list())
-    if latest.find(name) is some(age) { latest_texts[age] = text }
   }
 
-  (Learned { words: counts, lines: History.new(latest_texts) }, unreadable)
+  (counts, unreadable)
+}
+
+// Reads the lines of the latest notes before this day, and names those that can't be read.
+pub fn Folder.read_lines(self, day: Date) -> (History, List<Text>) {
+  var texts = List<Text?>(), unreadable = List<Text>()
+  for name in latest_before(day, @other_notes(day)) {
+    text = @text_in(name)
+    if text is none { unreadable.push(name) }
+    texts.push(text)
+  }
+
+  (History.new(texts), unreadable)
+}
+
+// Returns a note without its count, or none if it can't be read.
+fn Folder.text_in(self, name: Str) -> Text? {
+  file = io.read_text("{@path}/{name}") catch _ { return none }
+  note_file.decode(file).text
 }
 
 // Returns the names of the notes that give lines, the latest first.

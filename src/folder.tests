@@ -12,9 +12,7 @@ fn write(name: Str, contents: [u8]) {
 }
 
 // Returns the lines that are offered in an empty note for today.
-fn offers() -> List<Text> {
-  Folder.new("notes").learn_other_notes(today).0.lines.offers([], 0)
-}
+fn offers() -> List<Text> { Folder.new("notes").read_lines(today).0.offers([], 0) }
 
 test "lines come from the 30 latest notes, however far apart, and a draft stands in for one" {
   write("{days_ago(400)}.txt", "Old.")

@@ -2,4 +2,5 @@
 import ./lines { History }
 import ./predictor { Counts }
 
-pub data Learned { words: Counts = Counts.new(), lines: History = History.new() }
+// The lines are replaced more often than the words, which are too many to copy each time.
+pub data Learned { words: Frozen<Counts> = Frozen.of(Counts.new()), lines: History = History.new() }

@@ -1,7 +1,8 @@
 // Proves that the switches can do everything, by doing it as the writer would. Nothing calls these.
-// They're here for their claims, and use only the `press` and `step` that the program runs.
+// They're here for their claims, and use only the methods of App that the program runs.
 import ./app { App }
 import ./board { Action }
+import ./lines { History }
 
 // Whatever state the app is in, the writer can get to where one more press chooses this action.
 pub fn reach(edit state: App, action: Action, home: board.Page) {
@@ -21,20 +22,21 @@ pub fn reach(edit state: App, action: Action, home: board.Page) {
   highlight(edit state, action)
 }
 
-// Whatever state the app is in, the writer can get to any line that's on offer.
-pub fn reach_line(edit state: App, at: Size) {
-  spec offers = old state.other_notes.lines.offers((old state.note).chars(), old state.note.cursor)
-  proved require at < state.other_notes.lines.offers(state.note.chars(), state.note.cursor).size
+// Whatever state the app is in, and whatever lines are read as their page opens, the writer can get
+// to any that's on offer.
+pub fn reach_line(edit state: App, lines: History, at: Size) {
+  spec offers = lines.offers((old state.note).chars(), old state.note.cursor)
+  proved require at < lines.offers(state.note.chars(), state.note.cursor).size
 
   claim state.chosen_by(:choose) == :change(:write_line(offers[at]))
   claim identical(state.note, old state.note)
 
-  line = state.other_notes.lines.offers(state.note.chars(), state.note.cursor)[at]
+  line = lines.offers(state.note.chars(), state.note.cursor)[at]
   reach(edit state, :turn_to(:lines), :letters)
   _ = state.press(:choose)
+  state.offer_lines(lines)
   for count in 0..at / board.lines_at_once {
-    invariant identical(state.note, old state.note)
-      and identical(state.other_notes, old state.other_notes)
+    invariant identical(state.note, old state.note) and identical(state.other_notes.lines, lines)
     invariant state.page == :lines and state.more_count == count
     invariant state.scanner.highlight == :row(0)
 

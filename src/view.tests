@@ -15,7 +15,7 @@ const short_lines = "Give 5 ml.\nTurn me.\nTea at 4.\nCall Zoë.\nRest.\nBuy mil
 fn app_with(text: Str, earlier: Str = "") -> App {
   var counts = Counts.new()
   counts.learn(earlier.char_list())
-  App.new(Note.new(text), Learned { words: counts, lines: History.new([short_lines]) })
+  App.new(Note.new(text), Learned { words: Frozen.of(counts), lines: History.new([short_lines]) })
 }
 
 fn frame_of(state: App, size: (Int, Int) = (80, 24)) -> Frame {
