@@ -2,6 +2,7 @@
 // screen and press the switches.
 import tasks
 import time
+import unix
 import extra/tui
 import server/scenarios {
   HostProcess, main_host, move_clock, power_loss, read_file, run_command, set_disk_fault,
@@ -1055,5 +1056,95 @@ test "Lines… follows a note that's added, and then can't be read" with scenari
     write_file(wednesday_file, [0xff])
     writer.pick(["Lines…"])
     expect writer.lines() == "Call Tom." and writer.sees("Can't read 2027-01-06.txt")
+  })
+}
+
+const first_copy = "notes/2027-01-07.1.bak"
+
+fn as_saved(text: Str) -> Text { "{text}\n\nPresses saved by prediction: 0\n" }
+
+fn rename_folder(from: Str, to: Str) {
+  main_host().edit_disk((edit disk) => {
+    disk.files =
+      Map.of_pairs(disk.files.map((path, contents) => (path.replace(from, to), contents)))
+    disk.folders = Map.of_pairs(disk.folders.map((path, flag) => (path.replace(from, to), flag)))
+  })
+}
+
+type Fault = folder_away | disk_full
+
+fn Fault.during(self, scene: fn()) {
+  match self {
+    :folder_away => rename_folder("notes", "away")
+    :disk_full => main_host().edit_disk((edit disk) => disk.free_bytes = 0)
+  }
+
+  scene()
+  rename_folder("away", "notes")
+  main_host().edit_disk((edit disk) => disk.free_bytes = 1 << 30)
+}
+
+test "a correction outlasts a fault at midnight, and is the dose on offer" with scenarios {
+  with_machine(() => {
+    var writer = Writer.start_on_thursday("23:50")
+    write_file(thursday_file, corrected)
+    each(Fault.all).during(() => writer.wait_until("08 00:01"))
+    expect writer.sees("NOT SAVED") and writer.sees("Thursday 7")
+    writer.wait(1m)
+    expect writer.sees("It's a new day. Someone changed")
+    expect read_file(thursday_file) == corrected and read_file(first_copy) == as_saved(dose)
+    writer.press(" ")
+    writer.pick(["Lines…"])
+    expect writer.lines() == corrected
+  })
+}
+
+// Someone corrects Thursday's note, and then Save and quit runs into a fault.
+fn Writer.fail_to_quit(fault: Fault) -> Writer {
+  var writer = Writer.start_on_thursday("09:00")
+  write_file(thursday_file, corrected)
+  fault.during(() => writer.pick(["Quit…", "Save and quit"]))
+  expect writer.sees("NOT SAVED") and writer.sees("· not saved")
+  writer
+}
+
+test "a correction outlasts a Save and quit that fails and is chosen again" with scenarios {
+  with_machine(() => {
+    var writer = Writer.fail_to_quit(each(Fault.all))
+    writer.pick(["Save and quit"])
+    expect writer.process.wait_for_exit(1s) == 0
+    expect read_file(thursday_file) == corrected and read_file(first_copy) == as_saved(dose)
+    expect file_names() == ["2027-01-07.1.bak", "2027-01-07.txt"]
+  })
+}
+
+test "what he writes between two tries to quit goes in the note's file" with scenarios {
+  with_machine(() => {
+    var writer = Writer.fail_to_quit(each(Fault.all))
+    writer.pick(["Keep writing", "!", "Quit…", "Save and quit"])
+    expect writer.process.wait_for_exit(1s) == 0
+    expect read_file(thursday_file) == as_saved("{dose}!") and read_file(first_copy) == corrected
+  })
+}
+
+test "after a failed try to quit, his old note doesn't come back as a draft" with scenarios {
+  with_machine(() => {
+    var writer = Writer.fail_to_quit(each(Fault.all))
+    writer.pick(["Keep writing"])
+    signal = each(unix.SignalKind.kill, :term)
+    writer.process.signal(signal)
+    writer.wait(1s)
+    expect signal is :kill or read_file(first_copy) == as_saved(dose)
+    writer = Writer.start()
+    expect writer.sees(corrected) and writer.sees("· saved")
+  })
+}
+
+test "a note that still can't be set aside is printed at the end" with scenarios {
+  with_machine(() => {
+    var writer = Writer.fail_to_quit(:disk_full)
+    each(Fault.all).during(() => writer.press("\x03"))
+    expect writer.process.wait_for_exit(1s) == 1 and writer.sees("{dose}\n")
+    expect read_file(thursday_file) == corrected
   })
 }
