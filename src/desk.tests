@@ -202,3 +202,83 @@ test "whatever becomes of the earlier notes, Lines… opens on what they say now
     }
   }
 }
+
+type Way = save | quit | day_after | midnight
+type CallCount = Int where 0 <= it <= 60
+type Fault = folder_away | disk_full | call_fails(after: CallCount)
+type Step = letter | undo | assistant_writes | assistant_removes | keeps(Way, Fault)
+type Steps = List<Step> where it.size <= 12
+
+fn started_in(name: Str) -> Desk {
+  io.make_folders("./{name}")
+  Desk.start(Folder.new("./{name}"), Zone.new_utc())
+}
+
+// Returns whether the note was saved or left.
+fn Desk.try_to_keep(edit self, way: Way) -> Bool {
+  before = @day
+  match way {
+    :save => @perform(:save)
+    :quit => @pick([:turn_to(:quitting), :request(:quit)])
+    :day_after => @perform(:day_after)
+    :midnight => @follow_date()
+  }
+
+  if way is :save { not @app.notice.contains("NOT SAVED") } else { @has_quit or @day != before }
+}
+
+fn Fault.during<R>(self, folder: Str, work: fn() -> R) -> R {
+  match self {
+    :folder_away => io.rename("./{folder}", "away")
+    :disk_full => Fs.free_bytes = 0
+    :call_fails(after) => Fs.failing_calls = [after]
+  }
+
+  outcome = work()
+  Fs.free_bytes = 1 << 30
+  Fs.failing_calls = []
+  if self is :folder_away { io.rename("away", "./{folder}") }
+  outcome
+}
+
+// Each file's date is given in days from the first, so that two runs can be compared.
+fn files_in(folder: Str, first: Date) -> List<Text> {
+  io.list_names("./{folder}").filter_map(name => {
+    (date, ending) = name.cut('.')
+    days = (try Date.parse(date)).day_number() - first.day_number()
+    "{days}.{try ending}: {io.read_text("./{folder}/{name}")}"
+  })
+}
+
+// Takes the steps in a folder of that name, and returns its files after each. A try that fails is
+// made again once the fault has passed.
+fn files_after(steps: Steps, folder: Str, has_faults: Bool) -> List<List<Text>> {
+  var desk = started_in(folder), history = List<List<Text>>()
+  first = desk.day
+  io.save("./{folder}/{first}.txt", "Give 5 ml.")
+  desk = started_in(folder)
+  for number, step in steps {
+    match step {
+      :letter => desk.perform(:letter)
+      :undo => desk.perform(:undo)
+      :assistant_writes => io.save("./{folder}/{desk.day}.txt", "Give {number}.5 ml.")
+      :assistant_removes => io.remove("./{folder}/{desk.day}.txt")
+      :keeps(way, fault) => {
+        while way is :midnight and not desk.is_turn_due() { _ = tasks.sleep(24h) }
+        is_done = has_faults and fault.during(folder, () => desk.try_to_keep(way))
+        expect is_done or desk.try_to_keep(way)
+        desk.update_draft()
+        if way is :quit { desk = started_in(folder) }
+      }
+    }
+
+    history.push(files_in(folder, first))
+  }
+
+  history
+}
+
+test "a try that fails and is made again leaves the files as if nothing had failed" (steps: Steps) {
+  expect files_after(steps, "faulty", has_faults: true)
+    == files_after(steps, "smooth", has_faults: false)
+}
