@@ -3,6 +3,7 @@
 ## Open questions
 - Should the day turn while he's still writing? For now it waits for the highlight to rest, since rule 2 outranks the ticket. So if he presses in a scan that carried on after a sleep, it can take more than a minute from waking.
 - If the clock is set back past midnight and reaches the same date again, is that a new date? For now it is, since otherwise a clock that had once been ahead would break rule 12. So an earlier day that he went back to is turned from again.
+- If he has changes that can't be saved, and someone corrects the file before the next try, whose version should stay? With no fault it would be theirs, as the later one, but they never saw his changes. For now his go in the file, as unsaved changes always do, and theirs is kept in a .bak that he's told of.
 
 ## Rules that must always hold
 1. I can do everything with my two switches, including saving and undoing.
@@ -19,6 +20,7 @@
 12. If I leave it running overnight, I find today's note in the morning.
 13. By itself it only ever turns to today, and only from an earlier day.
 14. When I open Lines…, I'm never offered a dose that the latest note with that line no longer has.
+15. A failed save that's tried again never changes whose version ends up in the note's file.
 
 ## Other rules
 - A word is letters with their accents, and digits and other numbers such as ½. An apostrophe or a hyphen inside it belongs to it, and so does . , : or / between digits, so 2.5 and 8:30 are one word each.
@@ -49,7 +51,8 @@
 - Once a note is opened again, its earlier count stands, even if those words are erased.
 - If someone else changed a note's file while it was open, saving keeps their version as DATE.1.bak, DATE.2.bak and so on. A version that's already in the day's last .bak isn't copied again.
 - If they changed it and he has no unsaved changes, quitting or turning the day leaves their version in place, since it's the later one, and keeps his as a .bak. If they removed or emptied it, it's written again. Until then the title still says "saved", and Ctrl-C makes no such check.
-- If a save fails, the program says so and doesn't quit.
+- If a save fails, the program says so and doesn't quit, and the title says "not saved" until a try succeeds. A failure isn't a change of his, so a note that he hasn't changed gets no draft. If the program ends first, it tries once more to put that note away, and prints it if it can't.
+- If he chose Save with no changes and it failed, leaving the note finishes that save, unless the file's time says that someone has changed it since.
 - Only one copy of the program runs in a folder at a time.
 - A file that isn't UTF-8 is named on the screen and not learned from. If it's the day's own note, it isn't opened.
 - A switch's key is judged by what xterm sends for it, so one that only some terminals can send, such as cmd+up or f21, is refused. Ctrl-C can be a switch, and then doesn't end the program.

@@ -22,9 +22,13 @@ pub type Desk {
   settled_on: Date,
   // The note's file as the writer last saw it, if he has.
   file: Text? = none,
-  // What the note's file said when it was last opened or saved. It's none after a save that failed,
-  // which may have left either version.
+  // What the note's file said when it was last opened or saved. It's none after a failure to save
+  // his changes, which may have left either version.
   saved: Contents? = none,
+  // Whether the last try to save the note or put it away failed. That isn't a change of his.
+  is_in_doubt: Bool = false,
+  // When he chose Save, if that failed and hasn't been made good.
+  failed_save_at: Moment? = none,
   draft: Draft = :unknown,
   pub readonly has_quit: Bool = false,
 }
@@ -71,6 +75,7 @@ fn Desk.open(edit self, day: Date) {
   // A draft hides the file, which someone may have changed since the draft was made.
   @file = if contents == saved { file } else { none }
   @saved = saved
+  @clear_failure()
 
   if contents != saved { @app.tell("Your unsaved changes are back.") }
   if not other_drafts.is_empty() {
@@ -209,11 +214,12 @@ fn Desk.keep_draft(edit self) {
   }
 }
 
-// Makes sure that the disk has the note as it stands, in the draft if it isn't saved.
+// Keeps his unsaved changes in the draft. With none there's no draft, since one would come back in
+// place of anyone's later version.
 pub fn Desk.update_draft(edit self) {
   claim identical(self, Desk { ..old self, draft: @draft })
 
-  wanted: Draft = if @is_saved() { :absent } else { :holds(@contents()) }
+  wanted: Draft = if @has_changes() { :holds(@contents()) } else { :absent }
   if wanted == @draft { return }
 
   @draft = :unknown
@@ -226,10 +232,18 @@ pub fn Desk.update_draft(edit self) {
   @draft = wanted
 }
 
+// Call this as the program ends. A note that's in doubt with no changes has no draft, so it gets a
+// last try. Returns false if that fails, and the notice then says why.
+pub fn Desk.settle_doubt(edit self) -> Bool {
+  if @has_changes() or not @is_in_doubt { return true }
+  @app.clear_notice()
+  @put_away()
+}
+
 fn Desk.carry_out(edit self, request: Request) {
   today = @today()
   match request {
-    :save => _ = @save()
+    :save => if not @save() { @failed_save_at = Clock.now() }
     :quit => @has_quit = @put_away()
     :day_before => @turn_to(@day.plus_days(-1), today)
     :day_after => @turn_to(@day.plus_days(1), today)
@@ -285,22 +299,30 @@ fn Desk.contents(self) -> Contents {
   Contents { text: @app.note.text(), presses_saved: @app.note.presses_saved() }
 }
 
-fn Desk.is_saved(self) -> Bool { @saved == @contents() }
+fn Desk.has_changes(self) -> Bool { @saved != @contents() }
+
+fn Desk.is_saved(self) -> Bool { not @has_changes() and not @is_in_doubt }
 
 // Returns whether it worked, and tells the writer either way.
 fn Desk.save(edit self) -> Bool {
   claim result == Folder.save_note returned _
-  claim if result { @saved == (old self).contents() } else { @saved is none }
+  claim result == @is_saved()
+  claim if result or not (old self).has_changes() {
+    @saved == (old self).contents()
+  } else {
+    @saved is none
+  }
 
   contents = @contents()
   file = contents.encode()
   copy_name = @folder.save_note(@day, file, @file) catch e {
-    @record_failed_save(e)
+    @record_failure(e)
     return false
   }
 
   // Forgetting the draft has it removed, even if it's one that a panic left unrecorded.
   (@file, @saved, @draft) = (file, contents, :unknown)
+  @clear_failure()
   @app.tell("Saved {@day}.txt.")
   if copy_name is some(name) { @app.tell("The version that it replaced is in {name}.") }
 
@@ -311,11 +333,22 @@ fn Desk.save(edit self) -> Bool {
 // it was saved. Theirs is then the later version, so it stays where the assistants read it.
 fn Desk.put_away(edit self) -> Bool {
   // Having been saved earlier isn't enough, unless there's no text to lose.
-  claim result
-    == (((old self).is_saved() and (old @app).note.marks.is_empty())
-      or Folder.compare_note returned :same
+  claim if result {
+    (not (old self).has_changes() and (old @app).note.marks.is_empty())
+      or (Folder.compare_note returned :same
+        and (not old @is_in_doubt or Folder.sync_note returned _))
       or Folder.save_note returned _
-      or Folder.set_aside returned _)
+      or Folder.set_aside returned _
+  }
+
+  // Only the disk can prevent it.
+  claim result
+    == not (Folder.is_changed_since failed
+      or Folder.compare_note failed
+      or Folder.sync_note failed
+      or Folder.save_note failed
+      or Folder.set_aside failed)
+  claim result == @is_saved()
   claim before Folder.compare_note(_, day, sought) {
     day == old @day and sought == (old self).contents()
   }
@@ -323,28 +356,51 @@ fn Desk.put_away(edit self) -> Bool {
   claim before Folder.set_aside(_, day, kept) { day == old @day and kept == (old self).contents() }
 
   // Changes that he hasn't saved always go in the note's own file.
-  claim if result { (old self).is_saved() or Folder.save_note returned _ }
+  claim if result { not (old self).has_changes() or Folder.save_note returned _ }
   claim @saved == old @saved or @saved is none or Folder.save_note returned _
 
-  if not @is_saved() { return @save() }
-  if @app.note.marks.is_empty() { return true }
+  // Whatever failed before, a note with no changes is written only if its file has nothing in it,
+  // or if he chose Save. And no failure here counts as either a change or that choice.
+  claim before Folder.save_note(_, _, _, _) {
+    (old self).has_changes()
+      or Folder.compare_note returned :nothing
+      or (old @failed_save_at is not none and Folder.is_changed_since returned false)
+  }
+
+  claim if not result {
+    @has_changes() == (old self).has_changes() and @failed_save_at == old @failed_save_at
+  }
+
   {
-    match @folder.compare_note(@day, @contents()) {
-      :same => true
-      :nothing => @save()
-      :changed => {
-        name = @folder.set_aside(@day, @contents())
-        @app.tell("Someone changed {@day}.txt. Your version is in {name}.")
-        true
+    if @has_changes() or @is_save_owed() { return @save() }
+    if not @app.note.marks.is_empty() {
+      match @folder.compare_note(@day, @contents()) {
+        :same => if @is_in_doubt { @folder.sync_note(@day) }
+        :nothing => return @save()
+        :changed => {
+          name = @folder.set_aside(@day, @contents())
+          @app.tell("Someone changed {@day}.txt. Your version is in {name}.")
+        }
       }
     }
   } catch e {
-    @record_failed_save(e)
-    false
+    @record_failure(e)
+    return false
   }
+
+  @clear_failure()
+  true
 }
 
-fn Desk.record_failed_save(edit self, problem: io.Error) {
-  @saved = none
+// A Save that failed would have replaced what was in the file then, but nothing that came later.
+fn Desk.is_save_owed(self) -> Bool {
+  @failed_save_at is some(chosen_at) and not @folder.is_changed_since(@day, chosen_at)
+}
+
+fn Desk.record_failure(edit self, problem: io.Error) {
+  if @has_changes() { @saved = none }
+  @is_in_doubt = true
   @app.tell("NOT SAVED: {problem}")
 }
+
+fn Desk.clear_failure(edit self) { (@is_in_doubt, @failed_save_at) = (false, none) }

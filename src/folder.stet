@@ -56,6 +56,14 @@ pub fn Folder.compare_note(self, day: Date, contents: Contents) -> Found {
   if found.utf8() is some(text) and note_file.decode(text) == contents { :same } else { :changed }
 }
 
+// A save that fails at its last step leaves a file that reads back, but may not outlast a power
+// cut.
+pub fn Folder.sync_note(self, day: Date) { io.sync_parent("{@path}/{day}.txt") }
+
+pub fn Folder.is_changed_since(self, day: Date, moment: Moment) -> Bool {
+  io.stat("{@path}/{day}.txt") is some(file) and file.modified.moment() > moment
+}
+
 // Keeps the writer's version beside the day's file, and returns that copy's name.
 pub fn Folder.set_aside(self, day: Date, contents: Contents) -> Text {
   @keep_copy(day, contents.encode())

@@ -64,6 +64,10 @@ fn run_on_screen(edit state: State) -> ui.Ending {
   ending
 }
 
+fn print_lines(text: Str) {
+  for line in text.lines() { Console.print(printf.replace_control_chars(line)) }
+}
+
 fn main() -> u8 {
   options = cli.read<Options>("twoswitch") catch e { return cli.report(e) }
   keys = options.keys() catch e { return cli.report(e) }
@@ -87,11 +91,14 @@ fn main() -> u8 {
     return io.report(1, "twoswitch: can't use the terminal: {e}")
   }
 
-  state.desk.update_draft() catch e {
-    for line in state.desk.app.note.text().lines() {
-      Console.print(printf.replace_control_chars(line))
-    }
+  if not state.desk.settle_doubt() {
+    print_lines(state.desk.app.note.text())
+    reason = system.unquoted_line(state.desk.app.notice)
+    return io.report(1, "twoswitch: the note is printed above. {reason}")
+  }
 
+  state.desk.update_draft() catch e {
+    print_lines(state.desk.app.note.text())
     return io.report(1, "twoswitch: can't update the draft, so the note is printed above: {e}")
   }
 

@@ -1148,3 +1148,20 @@ test "a note that still can't be set aside is printed at the end" with scenarios
     expect read_file(thursday_file) == corrected
   })
 }
+
+test "a Save that failed outranks an earlier correction, but not a later one" with scenarios {
+  with_machine(() => {
+    var writer = Writer.start_on_thursday("09:00")
+    is_corrected_first = each(true, false)
+    if is_corrected_first { write_file(thursday_file, corrected) }
+    each(Fault.all).during(() => writer.pick(["Save"]))
+    expect writer.sees("NOT SAVED")
+    if not is_corrected_first { write_file(thursday_file, corrected) }
+
+    writer.pick(["Quit…", "Save and quit"])
+    expect writer.process.wait_for_exit(1s) == 0
+    (in_file, in_copy) = (read_file(thursday_file) else "", read_file(first_copy) else "")
+    expect [in_file, in_copy]
+      == if is_corrected_first { [as_saved(dose), corrected] } else { [corrected, as_saved(dose)] }
+  })
+}
