@@ -1165,3 +1165,16 @@ test "a Save that failed outranks an earlier correction, but not a later one" wi
       == if is_corrected_first { [as_saved(dose), corrected] } else { [corrected, as_saved(dose)] }
   })
 }
+
+test "a change that's undone while the folder is away doesn't hide a correction" with scenarios {
+  with_machine(() => {
+    var writer = Writer.start_on_thursday()
+    writer.pick(["!"])
+    Fault.folder_away.during(() => writer.pick(["Undo"]))
+    write_file(thursday_file, corrected)
+    writer.wait_until("08 00:01")
+    writer.press(" ")
+    writer.pick(["Lines…"])
+    expect writer.lines() == corrected
+  })
+}
