@@ -206,7 +206,7 @@ test "whatever becomes of the earlier notes, Lines… opens on what they say now
 type Way = save | quit | day_after | midnight
 type CallCount = Int where 0 <= it <= 60
 type Fault = folder_away | disk_full | call_fails(after: CallCount)
-type Step = letter | undo | assistant_writes | assistant_removes | keeps(Way, Fault)
+type Step = letter(Fault) | undo(Fault) | assistant_writes | assistant_removes | keeps(Way, Fault)
 type Steps = List<Step> where it.size <= 12
 
 fn started_in(name: Str) -> Desk {
@@ -259,8 +259,11 @@ fn files_after(steps: Steps, folder: Str, has_faults: Bool) -> List<List<Text>> 
   desk = started_in(folder)
   for number, step in steps {
     match step {
-      :letter => desk.perform(:letter)
-      :undo => desk.perform(:undo)
+      :letter(fault) | :undo(fault) => {
+        deed: Deed = if step is :undo(_) { :undo } else { :letter }
+        if has_faults { fault.during(folder, () => desk.perform(deed)) } else { desk.perform(deed) }
+        desk.update_draft()
+      }
       :assistant_writes => io.save("./{folder}/{desk.day}.txt", "Give {number}.5 ml.")
       :assistant_removes => io.remove("./{folder}/{desk.day}.txt")
       :keeps(way, fault) => {
