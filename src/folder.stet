@@ -25,7 +25,12 @@ pub fn Folder.read_draft(self, day: Date) -> Text? {
 
 pub fn Folder.save_draft(self, day: Date, text: Str) { io.save("{@path}/{day}.draft", text) }
 
-pub fn Folder.remove_draft(self, day: Date) { io.remove("{@path}/{day}.draft") }
+pub fn Folder.remove_draft(self, day: Date) {
+  io.remove("{@path}/{day}.draft")
+
+  // Removing what's missing succeeds, but a folder that's away would bring the draft back with it.
+  if not io.exists(@path) { fail io.error(@path, :missing) }
+}
 
 // Returns the days, other than this one, whose notes were left with unsaved changes.
 pub fn Folder.other_drafts(self, day: Date) -> List<Date> {
