@@ -1178,3 +1178,38 @@ test "a change that's undone while the folder is away doesn't hide a correction"
     expect writer.lines() == corrected
   })
 }
+
+// Waits for the program to end well, and returns what it printed once the screen had closed.
+fn Writer.last_words(self) -> Text {
+  expect @process.wait_for_exit(1s) == 0
+  output = @process.terminal_output()
+  after = output.cut_text("\x1b[?1049l").1 else panic("the screen didn't close")
+  after.trim()
+}
+
+test "Save and quit prints where the version that it replaced is, if there is one" with scenarios {
+  with_machine(() => {
+    var writer = Writer.start_on_thursday("09:00")
+    writer.pick(["!"])
+    is_corrected = each(true, false)
+    if is_corrected { write_file(thursday_file, corrected) }
+    writer.pick(["Quit…", "Save and quit"])
+    expect read_file(thursday_file) == as_saved("{dose}!")
+    if is_corrected {
+      expect writer.last_words()
+        == "Saved 2027-01-07.txt. The version that it replaced is in 2027-01-07.1.bak."
+      expect read_file(first_copy) == corrected
+    } else {
+      expect writer.last_words() == "" and file_names() == ["2027-01-07.txt"]
+    }
+  })
+}
+
+test "Save and quit prints where his own version is, even at a second try" with scenarios {
+  with_machine(() => {
+    var writer = Writer.fail_to_quit(:folder_away)
+    writer.pick(["Save and quit"])
+    expect writer.last_words()
+      == "Someone changed 2027-01-07.txt. Your version is in 2027-01-07.1.bak."
+  })
+}
