@@ -204,7 +204,7 @@ test "whatever becomes of the earlier notes, Lines… opens on what they say now
 }
 
 type Way = save | quit | day_after | midnight
-type CallCount = Int where 0 <= it <= 60
+type CallCount = Int where 0 <= it <= 80  // A try makes about 50.
 type Fault = folder_away | disk_full | call_fails(after: CallCount)
 type Step = letter(Fault) | undo(Fault) | assistant_writes | assistant_removes | keeps(Way, Fault)
 type Steps = List<Step> where it.size <= 12
@@ -268,8 +268,15 @@ fn files_after(steps: Steps, folder: Str, has_faults: Bool) -> List<List<Text>> 
       :assistant_removes => io.remove("./{folder}/{desk.day}.txt")
       :keeps(way, fault) => {
         while way is :midnight and not desk.is_turn_due() { _ = tasks.sleep(24h) }
+        names_before = io.list_names("./{folder}")
         is_done = has_faults and fault.during(folder, () => desk.try_to_keep(way))
         expect is_done or desk.try_to_keep(way)
+
+        // The last notice names each new copy, whichever try made it.
+        for name in io.list_names("./{folder}").filter(name => name.ends_with(".bak")) {
+          expect names_before.has(name) or desk.app.notice.contains(name)
+        }
+
         desk.update_draft()
         if way is :quit { desk = started_in(folder) }
       }
@@ -284,4 +291,14 @@ fn files_after(steps: Steps, folder: Str, has_faults: Bool) -> List<List<Text>> 
 test "a try that fails and is made again leaves the files as if nothing had failed" (steps: Steps) {
   expect files_after(steps, "faulty", has_faults: true)
     == files_after(steps, "smooth", has_faults: false)
+}
+
+test "a save over a correction names its copy, whichever call failed at the first try" {
+  way = each(Way.all)
+  calls = each(0..=80)
+  _ = files_after(
+    [:letter(:disk_full), :assistant_writes, :keeps(way, :call_fails(calls))],
+    "notes",
+    true,
+  )
 }

@@ -1213,3 +1213,32 @@ test "Save and quit prints where his own version is, even at a second try" with 
       == "Someone changed 2027-01-07.txt. Your version is in 2027-01-07.1.bak."
   })
 }
+
+type CallCount = Int where 0 <= it <= 80  // A try makes about 50.
+
+test "whichever call fails, quitting says whose version each .bak has" (
+  has_change: Bool,
+  is_corrected: Bool,
+  calls_that_work: CallCount,
+) with scenarios {
+  set_time_limit(120s)
+  with_machine(files: [("notes/pace", "400")], () => {
+    var writer = Writer.start_on_thursday("09:00")
+    if has_change { writer.pick(["!"]) }
+    if is_corrected { write_file(thursday_file, corrected) }
+    main_host().edit_disk((edit disk) => disk.failing_calls = [calls_that_work])
+    writer.pick(["Quit…", "Save and quit"])
+    main_host().edit_disk((edit disk) => disk.failing_calls = [])
+    if writer.sees("NOT SAVED") { writer.pick(["Save and quit"]) }
+
+    printed = writer.last_words()
+    copies = file_names().filter(name => name.ends_with(".bak"))
+    expect printed.count(".bak") == copies.size and copies.is_empty() != is_corrected
+    for name in copies {
+      is_theirs = read_file("notes/{name}") == corrected
+      expect printed.contains(
+        "{if is_theirs { "it replaced" } else { "Your version" }} is in {name}"
+      )
+    }
+  })
+}
