@@ -51,6 +51,7 @@
 - Once a note is opened again, its earlier count stands, even if those words are erased.
 - If someone else changed a note's file while it was open, saving keeps their version as DATE.1.bak, DATE.2.bak and so on. A version that's already in the day's last .bak isn't copied again.
 - If they changed it and he has no unsaved changes, quitting or turning the day leaves their version in place, since it's the later one, and keeps his as a .bak. If they removed or emptied it, it's written again. Until then the title still says "saved", and Ctrl-C makes no such check.
+- If quitting puts either version in a .bak, the program prints which and where once the screen has closed. A copy that was made by a try that went on to fail is named by the try that succeeds.
 - If a save fails, the program says so and doesn't quit, and the title says "not saved" until a try succeeds. A failure isn't a change of his, so a note that he hasn't changed gets no draft. If the program ends first, it tries once more to put that note away, and prints it if it can't.
 - If he chose Save with no changes and it failed, leaving the note finishes that save, unless the file's time says that someone has changed it since.
 - Only one copy of the program runs in a folder at a time.

@@ -29,6 +29,9 @@ pub type Desk {
   is_in_doubt: Bool = false,
   // When he chose Save, if that failed and hasn't been made good.
   failed_save_at: Moment? = none,
+  // The copies of versions that a save has replaced. The try that makes one may fail later on, so
+  // every try names them until he has saved or left the note.
+  replaced: List<Text> = [],
   draft: Draft = :unknown,
   pub readonly has_quit: Bool = false,
 }
@@ -75,6 +78,7 @@ fn Desk.open(edit self, day: Date) {
   // A draft hides the file, which someone may have changed since the draft was made.
   @file = if contents == saved { file } else { none }
   @saved = saved
+  @replaced.clear()
   @clear_failure()
 
   if contents != saved { @app.tell("Your unsaved changes are back.") }
@@ -112,8 +116,11 @@ pub fn Desk.press(edit self, switch: Switch) {
 
   // Choosing Save tries to save this day's note as it stands. Only a request writes a note's file.
   spec chosen = (old @app).chosen_by(switch)
-  claim if chosen is some(:request(:save)) { Folder.save_note called }
-  claim before Folder.save_note(_, day, text, _) {
+  claim if chosen is some(:request(:save)) {
+    Folder.save_note called or Folder.keep_replaced failed
+  }
+
+  claim before Folder.save_note(_, day, text) {
     chosen is some(:request(_))
       and day == old @day
       and text
@@ -232,18 +239,17 @@ pub fn Desk.update_draft(edit self) {
   @draft = wanted
 }
 
-// Call this as the program ends. A note that's in doubt with no changes has no draft, so it gets a
-// last try. Returns false if that fails, and the notice then says why.
-pub fn Desk.settle_doubt(edit self) -> Bool {
-  if @has_changes() or not @is_in_doubt { return true }
-  @app.clear_notice()
-  @put_away()
+// Call this once the screen has closed. The notice is then only what hasn't been shown. A note
+// that's in doubt with no changes has no draft, so it gets a last try. Returns false if that fails.
+pub fn Desk.close(edit self) -> Bool {
+  if not @has_quit { @app.clear_notice() }
+  @has_changes() or not @is_in_doubt or @put_away()
 }
 
 fn Desk.carry_out(edit self, request: Request) {
   today = @today()
   match request {
-    :save => if not @save() { @failed_save_at = Clock.now() }
+    :save => if @save() { @replaced.clear() } else { @failed_save_at = Clock.now() }
     :quit => @has_quit = @put_away()
     :day_before => @turn_to(@day.plus_days(-1), today)
     :day_after => @turn_to(@day.plus_days(1), today)
@@ -313,9 +319,15 @@ fn Desk.save(edit self) -> Bool {
     @saved is none
   }
 
+  // Nothing is replaced unless it has been kept, if it has to be.
+  claim before Folder.save_note(_, day, text) { Folder.keep_replaced(_, day, text, _) returned _ }
+
   contents = @contents()
   file = contents.encode()
-  copy_name = @folder.save_note(@day, file, @file) catch e {
+  {
+    if @folder.keep_replaced(@day, file, @file) is some(name) { @replaced.push_unique(name) }
+    @folder.save_note(@day, file)
+  } catch e {
     @record_failure(e)
     return false
   }
@@ -324,7 +336,7 @@ fn Desk.save(edit self) -> Bool {
   (@file, @saved, @draft) = (file, contents, :unknown)
   @clear_failure()
   @app.tell("Saved {@day}.txt.")
-  if copy_name is some(name) { @app.tell("The version that it replaced is in {name}.") }
+  for name in @replaced { @app.tell("The version that it replaced is in {name}.") }
 
   true
 }
@@ -346,6 +358,7 @@ fn Desk.put_away(edit self) -> Bool {
     == not (Folder.is_changed_since failed
       or Folder.compare_note failed
       or Folder.sync_note failed
+      or Folder.keep_replaced failed
       or Folder.save_note failed
       or Folder.set_aside failed)
   claim result == @is_saved()
@@ -361,7 +374,7 @@ fn Desk.put_away(edit self) -> Bool {
 
   // Whatever failed before, a note with no changes is written only if its file has nothing in it,
   // or if he chose Save. And no failure here counts as either a change or that choice.
-  claim before Folder.save_note(_, _, _, _) {
+  claim before Folder.save_note(_, _, _) {
     (old self).has_changes()
       or Folder.compare_note returned :nothing
       or (old @failed_save_at is not none and Folder.is_changed_since returned false)
@@ -389,6 +402,8 @@ fn Desk.put_away(edit self) -> Bool {
   }
 
   @clear_failure()
+  for name in @replaced { @app.tell("What {@day}.txt had before is in {name}.") }
+
   true
 }
 

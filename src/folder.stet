@@ -38,18 +38,20 @@ pub fn Folder.other_drafts(self, day: Date) -> List<Date> {
   days.filter(other => other != day)
 }
 
-// `known` is the version that the writer has seen. If someone has changed the file since, their
-// version is kept beside it, and this returns that copy's name.
-pub fn Folder.save_note(self, day: Date, text: Str, known: Text?) -> Text? {
+// Call this before saving `text`. `known` is the version that the writer has seen. If someone has
+// changed the file since, their version is kept beside it, and this returns that copy's name.
+pub fn Folder.keep_replaced(self, day: Date, text: Str, known: Text?) -> Text? {
+  found = @note_bytes(day)
+  is_someone_elses = not found.is_empty() and found != text and found != (known else "")
+  if is_someone_elses { some(@keep_copy(day, found)) } else { none }
+}
+
+pub fn Folder.save_note(self, day: Date, text: Str) {
   claim if succeeds {
     last io.save(_, written, is_durable) returned _ and written == text and is_durable
   }
 
-  found = @note_bytes(day)
-  is_someone_elses = not found.is_empty() and found != text and found != (known else "")
-  copy_name = if is_someone_elses { some(@keep_copy(day, found)) } else { none }
   io.save("{@path}/{day}.txt", text)
-  copy_name
 }
 
 pub type Found = same | changed | nothing

@@ -91,11 +91,14 @@ fn main() -> u8 {
     return io.report(1, "twoswitch: can't use the terminal: {e}")
   }
 
-  if not state.desk.settle_doubt() {
+  if not state.desk.close() {
     print_lines(state.desk.app.note.text())
     reason = system.unquoted_line(state.desk.app.notice)
     return io.report(1, "twoswitch: the note is printed above. {reason}")
   }
+
+  // Quitting draws no last notice, but someone has to be told that a version was moved aside.
+  if state.desk.app.notice.contains(".bak") { print_lines(state.desk.app.notice) }
 
   state.desk.update_draft() catch e {
     print_lines(state.desk.app.note.text())
