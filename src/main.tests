@@ -1242,3 +1242,72 @@ test "whichever call fails, quitting says whose version each .bak has" (
     }
   })
 }
+
+// He erases the whole of a saved note by mistake, shortly before midnight.
+fn Writer.slip() -> Writer {
+  set_clock("07 23:50")
+  write_file(thursday_file, "Insulin")
+  var writer = Writer.start()
+  writer.pick(["Erase word"])
+  writer
+}
+
+test "a day that turns by itself keeps the text that it saves over" with scenarios {
+  with_machine(() => {
+    var writer = Writer.slip()
+    if each(false, true) {
+      writer.wait_until("08 00:01")
+    } else {
+      writer.wait(1m)
+      set_clock("08 08:00")
+      writer.press(" ")
+    }
+
+    expect read_file(thursday_file) == as_saved("") and read_file(first_copy) == "Insulin"
+    expect writer.sees("It's a new day. Saved") and writer.sees("2027-01-07.1.bak")
+  })
+}
+
+test "if that text can't be kept, the save fails and is tried again" with scenarios {
+  with_machine(() => {
+    var writer = Writer.slip()
+    main_host().edit_disk((edit disk) => disk.denied = [first_copy])
+    writer.wait_until("08 00:01")
+    expect writer.sees("NOT SAVED") and writer.sees("Thursday 7")
+    expect read_file(thursday_file) == "Insulin"
+
+    main_host().edit_disk((edit disk) => disk.denied = [])
+    writer.wait(1m)
+    expect writer.sees("Friday 8") and read_file(first_copy) == "Insulin"
+  })
+}
+
+test "the new day's notice names that copy, even if the day was slow to open" with scenarios {
+  with_machine(files: [(friday_file, [0xff])], () => {
+    var writer = Writer.slip()
+    writer.wait_until("08 00:01")
+    write_file(friday_file, "Tea")
+    writer.wait(1m)
+    expect writer.sees("It's a new day.") and writer.sees("2027-01-07.1.bak")
+    expect file_names() == ["2027-01-07.1.bak", "2027-01-07.txt", "2027-01-08.txt"]
+  })
+}
+
+test "a day that turns by itself makes no copy if no text is saved over" with scenarios {
+  with_machine(() => {
+    set_clock("07 23:50")
+    var writer = Writer.start()
+    writer.pick(each<List<Str>>(["T", "e", "a"], ["T", "e", "a", "Save"], ["Save", "T", "e", "a"]))
+    writer.wait_until("08 00:01")
+    expect writer.sees("It's a new day.") and read_file(thursday_file) == as_saved("Tea")
+    expect file_names() == ["2027-01-07.txt"]
+  })
+}
+
+test "a save or a turn that he chooses makes no copy of his own text" with scenarios {
+  with_machine(() => {
+    var writer = Writer.slip()
+    writer.pick(each<List<Str>>(["Save"], ["Day…", "Day after"], ["Quit…", "Save and quit"]))
+    expect read_file(thursday_file) == as_saved("") and file_names() == ["2027-01-07.txt"]
+  })
+}
