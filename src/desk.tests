@@ -28,13 +28,24 @@ fn Desk.pick(edit self, actions: [Action]) {
 }
 
 // A restart stands for any way that the program can end, since it gets no warning.
-type Deed = letter | space | undo | save | day_before | day_after | restart | restart_next_day
+type Deed =
+  | letter
+  | space
+  | erase_word
+  | undo
+  | save
+  | day_before
+  | day_after
+  | restart
+  | restart_next_day
+
 type Deeds = List<Deed> where it.size <= 30
 
 fn Desk.perform(edit self, deed: Deed) {
   match deed {
     :letter => @pick([:change(:write('t'))])
     :space => @pick([:change(:write(' '))])
+    :erase_word => @pick([:change(:erase_word)])
     :undo => @pick([:undo])
     :save => @pick([:request(:save)])
     :day_before => @pick([:turn_to(:days), :request(:day_before)])
@@ -301,4 +312,29 @@ test "a save over a correction names its copy, whichever call failed at the firs
     "notes",
     true,
   )
+}
+
+type Evenings = List<Deeds> where it.size <= 4
+
+fn text_in(name: Str) -> Text {
+  note_file.decode(io.read_text("notes/{name}") catch io.Error { reason: :missing, .. } { "" }).text
+}
+
+test "whatever he leaves open, a night wipes out no text that was saved" (evenings: Evenings) {
+  var desk = started()
+  for deeds in evenings {
+    for deed in deeds { desk.perform(deed) }
+
+    names = io.list_names("notes").filter(name => not name.ends_with(".draft"))
+    saved = names.map(name => (copy name, text_in(name)))
+    (day, his) = (desk.day, desk.app.note.text())
+    while not desk.is_turn_due() { _ = tasks.sleep(24h) }
+    desk.follow_date()
+
+    expect text_in("{day}.txt") == his
+    named = io.list_names("notes").filter(name => desk.app.notice.contains(name))
+    for (name, text) in saved {
+      expect text.is_empty() or text_in(name) == text or named.any(other => text_in(other) == text)
+    }
+  }
 }
