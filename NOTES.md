@@ -21,6 +21,7 @@
 13. By itself it only ever turns to today, and only from an earlier day.
 14. When I open Lines…, I'm never offered a dose that the latest note with that line no longer has.
 15. A failed save that's tried again never changes whose version ends up in the note's file.
+16. Text that was saved is never wiped out by a save that I didn't choose.
 
 ## Other rules
 - A word is letters with their accents, and digits and other numbers such as ½. An apostrophe or a hyphen inside it belongs to it, and so does . , : or / between digits, so 2.5 and 8:30 are one word each.
@@ -64,6 +65,7 @@
 - The pace goes from 0.2 to 10 seconds a step, and is kept in the folder's file `pace`, in milliseconds.
 - Turning to another day saves the open note first, and stays on it if that fails.
 - When the local date has moved on, and the open note is for an earlier day, it turns to today's as Today does. It shows the letter board, and "It's a new day." comes before the turn's other notices, in place of the old notice. Days that were skipped get no file.
+- If that turn saves his changes over a file with other text, the file is first kept as a .bak, which the notice names. If it can't be kept, the save has failed. A file with no text, or with only another count, has no other text.
 - It turns only while the highlight rests, which goes on resting, or at the press that ends a rest. If the computer slept for over a minute in mid-scan and the day is due to turn, the highlight rests in place of its next step, unless he presses first.
 - It turns once for each new date, and a day that he has turned to since the date moved stays open. So does a note for the new date or a later one, on the same page. A clock that's set back turns nothing.
 - If the note can't be saved or today's can't be opened, it says why, stays on the same note and page, and keeps trying. That outranks rule 12, since nothing may be lost (rule 5).

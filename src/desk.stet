@@ -39,6 +39,9 @@ pub type Desk {
 // What's in the draft's file.
 type Draft = absent | holds(Contents) | unknown
 
+// Why a note is being saved or left.
+type Cause = chosen | by_itself
+
 pub fn Desk.start(folder: Folder, take local: Zone) -> Desk {
   today = local.to_local(Clock.now()).date
   var problem: Text? = none
@@ -194,6 +197,16 @@ pub fn Desk.follow_date(edit self) {
   claim @day != old @day or @saved == old @saved or @saved is none or Folder.save_note returned _
   claim @app.is_resting() == (old @app).is_resting()
 
+  // He didn't choose this save, so the only file that it needn't keep has no text, or the same
+  // text.
+  claim before Folder.save_note(_, day, text) { Folder.keep_replaced(_, day, text, _) returned _ }
+  claim before Folder.keep_replaced(_, _, _, disposable) {
+    if disposable is some(file) {
+      note_file.decode(file).text.is_empty()
+        or note_file.decode(file).text == (old @app.note).text()
+    }
+  }
+
   today = @today()
   if not @is_left_behind(today) {
     @settled_on = today
@@ -202,7 +215,7 @@ pub fn Desk.follow_date(edit self) {
 
   was_resting = @app.is_resting()
   @app.clear_notice()
-  @turn_to(today, today)
+  @turn_to(today, today, :by_itself)
   if @day == today {
     @app.start_day()
     if was_resting { @app.rest() }
@@ -243,28 +256,28 @@ pub fn Desk.update_draft(edit self) {
 // that's in doubt with no changes has no draft, so it gets a last try. Returns false if that fails.
 pub fn Desk.close(edit self) -> Bool {
   if not @has_quit { @app.clear_notice() }
-  @has_changes() or not @is_in_doubt or @put_away()
+  @has_changes() or not @is_in_doubt or @put_away(:by_itself)
 }
 
 fn Desk.carry_out(edit self, request: Request) {
   today = @today()
   match request {
-    :save => if @save() { @replaced.clear() } else { @failed_save_at = Clock.now() }
-    :quit => @has_quit = @put_away()
-    :day_before => @turn_to(@day.plus_days(-1), today)
-    :day_after => @turn_to(@day.plus_days(1), today)
-    :today => @turn_to(today, today)
+    :save => if @save(:chosen) { @replaced.clear() } else { @failed_save_at = Clock.now() }
+    :quit => @has_quit = @put_away(:chosen)
+    :day_before => @turn_to(@day.plus_days(-1), today, :chosen)
+    :day_after => @turn_to(@day.plus_days(1), today, :chosen)
+    :today => @turn_to(today, today, :chosen)
   }
 }
 
 // The note that's left is saved, so that the assistants don't go without it.
-fn Desk.turn_to(edit self, wanted: Date?, today: Date) {
+fn Desk.turn_to(edit self, wanted: Date?, today: Date, cause: Cause) {
   claim @day == old @day or Desk.put_away returned true
   claim @day != old @day or @saved == old @saved or @saved is none or Folder.save_note returned _
 
   day = wanted else return @app.tell("The calendar ends here.")
   if day == @day { return }
-  if not @put_away() { return }
+  if not @put_away(cause) { return }
   {
     @update_draft()
     @open(day)
@@ -310,7 +323,7 @@ fn Desk.has_changes(self) -> Bool { @saved != @contents() }
 fn Desk.is_saved(self) -> Bool { not @has_changes() and not @is_in_doubt }
 
 // Returns whether it worked, and tells the writer either way.
-fn Desk.save(edit self) -> Bool {
+fn Desk.save(edit self, cause: Cause) -> Bool {
   claim result == Folder.save_note returned _
   claim result == @is_saved()
   claim if result or not (old self).has_changes() {
@@ -325,7 +338,10 @@ fn Desk.save(edit self) -> Bool {
   contents = @contents()
   file = contents.encode()
   {
-    if @folder.keep_replaced(@day, file, @file) is some(name) { @replaced.push_unique(name) }
+    if @folder.keep_replaced(@day, file, @disposable(cause)) is some(name) {
+      @replaced.push_unique(name)
+    }
+
     @folder.save_note(@day, file)
   } catch e {
     @record_failure(e)
@@ -341,9 +357,17 @@ fn Desk.save(edit self) -> Bool {
   true
 }
 
+// Returns the file that a save needn't keep, if any. His changes may be a slip, so only a save that
+// he chooses may wipe out the text that he saved before.
+fn Desk.disposable(self, cause: Cause) -> Text? {
+  file = try @file
+  text = note_file.decode(file).text
+  if cause is :chosen or text.is_empty() or text == @app.note.text() { file } else { none }
+}
+
 // Returns whether the note can be closed without losing it. Someone may have changed its file since
 // it was saved. Theirs is then the later version, so it stays where the assistants read it.
-fn Desk.put_away(edit self) -> Bool {
+fn Desk.put_away(edit self, cause: Cause) -> Bool {
   // Having been saved earlier isn't enough, unless there's no text to lose.
   claim if result {
     (not (old self).has_changes() and (old @app).note.marks.is_empty())
@@ -385,11 +409,11 @@ fn Desk.put_away(edit self) -> Bool {
   }
 
   {
-    if @has_changes() or @is_save_owed() { return @save() }
+    if @has_changes() or @is_save_owed() { return @save(cause) }
     if not @app.note.marks.is_empty() {
       match @folder.compare_note(@day, @contents()) {
         :same => if @is_in_doubt { @folder.sync_note(@day) }
-        :nothing => return @save()
+        :nothing => return @save(cause)
         :changed => {
           name = @folder.set_aside(@day, @contents())
           @app.tell("Someone changed {@day}.txt. Your version is in {name}.")

@@ -38,12 +38,21 @@ pub fn Folder.other_drafts(self, day: Date) -> List<Date> {
   days.filter(other => other != day)
 }
 
-// Call this before saving `text`. `known` is the version that the writer has seen. If someone has
-// changed the file since, their version is kept beside it, and this returns that copy's name.
-pub fn Folder.keep_replaced(self, day: Date, text: Str, known: Text?) -> Text? {
+// Call this before saving `text`. Unless the day's file is the `disposable` version, it's kept
+// beside it, and this returns that copy's name.
+pub fn Folder.keep_replaced(self, day: Date, text: Str, disposable: Text?) -> Text? {
+  claim if succeeds {
+    last Folder.note_bytes(_, read_day) returned found
+      and read_day == day
+      and (found.is_empty()
+        or found == text
+        or (disposable is some(file) and found == file)
+        or (last Folder.keep_copy(_, _, kept) returned name and kept == found and result == name))
+  }
+
   found = @note_bytes(day)
-  is_someone_elses = not found.is_empty() and found != text and found != (known else "")
-  if is_someone_elses { some(@keep_copy(day, found)) } else { none }
+  is_worth_keeping = not found.is_empty() and found != text and found != (disposable else "")
+  if is_worth_keeping { some(@keep_copy(day, found)) } else { none }
 }
 
 pub fn Folder.save_note(self, day: Date, text: Str) {

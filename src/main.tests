@@ -983,7 +983,7 @@ test "a note that can't be saved stays open at midnight, until it can be" with s
     writer.wait(1m)
     expect writer.sees("Friday 8") and writer.sees("It's a new day.") and not writer.sees("NOT")
     expect read_file(thursday_file) == "{dose}12\n\nPresses saved by prediction: 0\n"
-    expect file_names() == ["2027-01-07.txt"]
+    expect file_names() == ["2027-01-07.1.bak", "2027-01-07.txt"] and read_file(first_copy) == dose
   })
 }
 
@@ -1021,6 +1021,7 @@ test "whatever fails as the day turns, what he wrote is kept, and it turns in th
     power_loss()
     kept = read_file("notes/2027-01-07.draft") else read_file(thursday_file)
     expect kept == "{dose}!\n\nPresses saved by prediction: 0\n" and read_file(friday_file) is none
+    expect read_file(thursday_file) == dose or read_file(first_copy) == dose
   })
 }
 
