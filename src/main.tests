@@ -1312,3 +1312,42 @@ test "a save or a turn that he chooses makes no copy of his own text" with scena
     expect read_file(thursday_file) == as_saved("") and file_names() == ["2027-01-07.txt"]
   })
 }
+
+// Waits for the highlight's next step, and then until this long before the one after.
+fn Writer.wait_for_end_of_step(edit self, time_left: Duration) {
+  shown = @highlight()
+  while @highlight() == shown { @wait(1ms) }
+  @wait(1200ms - time_left)
+}
+
+test "Escape chooses the dose that's highlighted, just before the next" with scenarios {
+  with_machine(files: [(wednesday_file, "Give 2.5 ml.\nGive 2.5 ml.\nGive 25 ml.")], () => {
+    set_clock("07 09:00")
+    write_file(thursday_file, "Give ")
+    var writer = Writer.start("notes --choose escape")
+    writer.process.type_text("\x1b")
+    writer.wait_for_end_of_step(30ms)
+
+    // The first stop is longer by the hold.
+    writer.wait(hold)
+    expect writer.highlight() == ["2.5"]
+    writer.press("\x1b")
+    expect writer.sees("Give 2.5 ▏")
+  })
+}
+
+test "Escape leaves only the row, just before that would have given up" with scenarios {
+  with_machine(() => {
+    var writer = Writer.start("notes --back escape")
+    writer.pick(["Day…"])
+    writer.press_at("Today")
+
+    // The row's three choices go round twice.
+    writer.wait(5 * 1200ms)
+    expect writer.highlight() == ["Day before"]
+    writer.wait_for_end_of_step(30ms)
+    expect writer.sees("[escape] leave the row")
+    writer.press("\x1b")
+    expect writer.highlight() == ["Day after", "Day before", "Today"]
+  })
+}
