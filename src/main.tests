@@ -392,14 +392,19 @@ test "a key that's sent as another is refused, with the name to use" with scenar
   })
 }
 
-// Returns whether these bytes, typed in turn, choose the top row and then leave it.
+// Returns whether these bytes, typed in turn, choose the top row and then leave it. Each has to
+// act at once, or a press near the end of a step would get the next highlight. The simulated
+// terminal takes a few milliseconds of its own.
 fn Writer.has_both_switches(edit self, choose: [u8], back: [u8]) -> Bool {
   @process.type_bytes(choose)
-  @wait(200ms)
+  @wait(10ms)
   has_chosen = @highlight() == ["Space"]
-  @process.type_bytes(back)
   @wait(200ms)
-  has_chosen and @highlight().size > 1 and @sees("· empty")
+  @process.type_bytes(back)
+  @wait(10ms)
+  has_left = @highlight().size > 1
+  @wait(200ms)
+  has_chosen and has_left and @highlight().size > 1 and @sees("· empty")
 }
 
 test "the keys that a terminal can send are accepted, and work" with scenarios {
