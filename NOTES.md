@@ -58,6 +58,7 @@
 - Only one copy of the program runs in a folder at a time.
 - A file that isn't UTF-8 is named on the screen and not learned from. If it's the day's own note, it isn't opened.
 - A switch's key is judged by what xterm sends for it, so one that only some terminals can send, such as cmd+up or f21, is refused. Ctrl-C can be a switch, and then doesn't end the program.
+- A switch whose bytes also start longer keys, as those of escape, alt+[ and alt+shift+o do, counts as soon as they arrive with nothing behind them.
 - The highlight waits while a switch is held, and after a press its first stop is longer by the hold time.
 - Each switch has its own hold. If a stall begins while a switch is being ignored, it's ignored until up to 120 ms after the stall, since it may still be held.
 - Every change is kept at once in DATE.draft, and comes back when that day is next opened. The note's own file changes only when it's saved. Saving a draft that came back keeps the file that it replaces as a .bak.

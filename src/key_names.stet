@@ -26,10 +26,21 @@ pub fn read(name: Str) -> Keystroke {
   fail Problem.sent_as(received)
 }
 
+// Returns the bytes that are sent for this key, if they could also be the start of another's.
+pub fn bytes_if_late(pressed: Keystroke) -> List<u8>? {
+  var parser = InputParser.new(max_key_bytes)
+  parser.push(bytes_sent(pressed))
+  if parser.next_without_alt() is none { some(bytes_sent(pressed)) } else { none }
+}
+
+fn bytes_sent(pressed: Keystroke) -> List<u8> {
+  Pane.new(1, 1, 0).encode_event(:key(pressed.key, pressed.mods), 0, 0)
+}
+
 // Sends the key as xterm does, and reads it as main does, where Esc never stands for Alt.
 fn keys_received(pressed: Keystroke) -> List<Keystroke> {
   var parser = InputParser.new(max_key_bytes), received = List<Keystroke>()
-  parser.push(Pane.new(1, 1, 0).encode_event(:key(pressed.key, pressed.mods), 0, 0))
+  parser.push(bytes_sent(pressed))
   parser.flush()
   while parser.next_without_alt() is some(event) {
     if Keystroke.from_event(event) is some(stroke) { received.push(stroke) }

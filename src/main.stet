@@ -14,6 +14,7 @@ import ./controls { Controls, Keys }
 import ./desk { Desk }
 import ./folder { Folder }
 import ./key_names
+import ./late_keys { Hurrier }
 import ./view
 
 // Writes a note for each day in FOLDER, with two switches.
@@ -52,11 +53,14 @@ type State { desk: Desk, controls: Controls }
 // Takes over the terminal, runs the editor until it ends, and then puts the terminal back.
 fn run_on_screen(edit state: State) -> ui.Ending {
   options = ui.Options { uses_mouse: false, uses_alt: false }
-  (ending, received) = terminal.full_screen(time_to_stop, screen => with ScreenIo = screen.io() {
-    ui.run(edit state, options, (edit draft, edit provider) => with ui.View = edit provider {
-      draft.controls.handle_events(edit draft.desk)
-      view.show(draft.desk.app, draft.desk.title(), draft.controls.keys)
-    })
+  hurrier = Hurrier.new([state.controls.keys.choose, state.controls.keys.back])
+  (ending, received) = terminal.full_screen(time_to_stop, screen => {
+    with ScreenIo = screen.io(), ScreenIo = hurrier {
+      ui.run(edit state, options, (edit draft, edit provider) => with ui.View = edit provider {
+        draft.controls.handle_events(edit draft.desk)
+        view.show(draft.desk.app, draft.desk.title(), draft.controls.keys)
+      })
+    }
   })
 
   // If a signal stopped the program, it exits by that signal once main has returned.

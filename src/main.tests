@@ -1356,3 +1356,16 @@ test "Escape leaves only the row, just before that would have given up" with sce
     expect writer.highlight() == ["Day after", "Day before", "Today"]
   })
 }
+
+test "with Escape as a switch, keys that start with its byte aren't taken for it" with scenarios {
+  with_machine(() => {
+    var writer = Writer.start("notes --choose escape --back f2 --hold 0s")
+    writer.press("\x1b[A".repeat(each(1, 5000)))
+    writer.wait(1s)
+    expect writer.sees("[escape] this row")
+    writer.press("\x1b[A\x1b")
+    expect writer.sees("leave the row")
+    writer.press("\x1bOQ")
+    expect writer.sees("[escape] this row") and writer.sees("· empty")
+  })
+}
