@@ -142,6 +142,11 @@ pub fn Desk.press(edit self, switch: Switch) {
   // A note isn't marked as saved unless a save has succeeded.
   claim @day != old @day or @saved == old @saved or @saved is none or Folder.save_note returned _
 
+  // A Save is owed only if he chose one.
+  claim @failed_save_at == old @failed_save_at
+    or @failed_save_at is none
+    or chosen is some(:request(:save))
+
   // The page of lines opens on the notes that this press has read, or else on none.
   claim if @app.page is :lines and old @app.page is not :lines {
     (last Folder.read_lines(_, day) returned found
@@ -195,6 +200,7 @@ pub fn Desk.follow_date(edit self) {
   }
 
   claim @day != old @day or @saved == old @saved or @saved is none or Folder.save_note returned _
+  claim @failed_save_at == old @failed_save_at or @failed_save_at is none
   claim @app.is_resting() == (old @app).is_resting()
 
   // He didn't choose this save, so the only file that it needn't keep has no text, or the same
@@ -273,6 +279,7 @@ fn Desk.carry_out(edit self, request: Request) {
 // The note that's left is saved, so that the assistants don't go without it.
 fn Desk.turn_to(edit self, wanted: Date?, today: Date, cause: Cause) {
   claim @day == old @day or Desk.put_away returned true
+  claim @failed_save_at == old @failed_save_at or @failed_save_at is none
   claim @day != old @day or @saved == old @saved or @saved is none or Folder.save_note returned _
 
   day = wanted else return @app.tell("The calendar ends here.")
