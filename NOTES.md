@@ -1,8 +1,6 @@
 # Notes
 
 ## Open questions
-- Should the day turn while he's still writing? For now it waits for the highlight to rest, since rule 2 outranks the ticket. So if he presses in a scan that carried on after a sleep, it can take more than a minute from waking.
-- If the clock is set back past midnight and reaches the same date again, is that a new date? For now it is, since otherwise a clock that had once been ahead would break rule 12. So an earlier day that he went back to is turned from again.
 - If he has changes that can't be saved, and someone corrects the file before the next try, whose version should stay? With no fault it would be theirs, as the later one, but they never saw his changes. For now his go in the file, as unsaved changes always do, and theirs is kept in a .bak that he's told of.
 
 ## Rules that must always hold
@@ -67,8 +65,8 @@
 - Turning to another day saves the open note first, and stays on it if that fails.
 - When the local date has moved on, and the open note is for an earlier day, it turns to today's as Today does. It shows the letter board, and "It's a new day." comes before the turn's other notices, in place of the old notice. Days that were skipped get no file.
 - If that turn saves his changes over a file with other text, the file is first kept as a .bak, which the notice names. If it can't be kept, the save has failed. A file with no text, or with only another count, has no other text.
-- It turns only while the highlight rests, which goes on resting, or at the press that ends a rest. If the computer slept for over a minute in mid-scan and the day is due to turn, the highlight rests in place of its next step, unless he presses first.
-- It turns once for each new date, and a day that he has turned to since the date moved stays open. So does a note for the new date or a later one, on the same page. A clock that's set back turns nothing.
+- It turns only while the highlight rests, which goes on resting, or at the press that ends a rest, since rule 2 comes first. If the computer slept for over a minute in mid-scan and the day is due to turn, the highlight rests in place of its next step, unless he presses first.
+- It turns once for each new date, and a day that he has turned to since the date moved stays open. So does a note for the new date or a later one, on the same page. A clock that's set back turns nothing, but a date that it then reaches again is a new date.
 - If the note can't be saved or today's can't be opened, it says why, stays on the same note and page, and keeps trying. That outranks rule 12, since nothing may be lost (rule 5).
 - On a small screen, a line of the note and the whole board always show. A notice takes the row of the pace and the count if it needs it, and one that still doesn't fit is shown in parts, five seconds each. The date is shortened, and the longest offers are cut and are named in the bottom line.
 - There's no grace after a step: a press gets the new highlight, or is ignored if the step was slow to draw. The limits that README.md gives on late presses and on a second stall are accepted, since he must never be locked out.

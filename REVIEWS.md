@@ -1,4 +1,5 @@
 # Reviews
+Since these were written, bugs 1, 2, 3 and 5 have been fixed, and so have "Midnight makes a slip permanent" and "Save and quit replaces a correction without a word". Bug 4 and the other cases are open.
 
 ## 7 January 2027, at 7e62242
 I ran the built program in a terminal, with a time zone that put midnight seconds away, and tried a few cases on the simulated machine too. I tried midnight with a full disk, a missing folder, a stopped process and files that someone else had changed. I also tried links, a pipe and a folder named as notes, a note cut short, control characters and other scripts, screens down to 1 by 1, ten unusual keys as switches, and ten years of notes with 2,000 lines in each of the latest 30. That started in under 2 s, and its memory held steady over 12 turns of the day. There was no panic.
