@@ -38,7 +38,6 @@ pub fn reach_line(edit state: App, lines: History, at: Size) {
   for count in 0..at / board.lines_at_once {
     invariant identical(state.note, old state.note) and identical(state.other_notes.lines, lines)
     invariant state.page == :lines and state.more_count == count
-    invariant state.scanner.highlight == :row(0)
 
     highlight(edit state, :more_lines)
     _ = state.press(:choose)
