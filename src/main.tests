@@ -37,6 +37,15 @@ fn Writer.wait(edit self, duration: Duration) {
 
 fn Writer.sees(self, text: Str) -> Bool { @pane.frame(0).text().contains(text) }
 
+// Returns what's between the note and the pace, as one line.
+fn Writer.notice(self) -> Text {
+  screen = @pane.frame(0).text()
+  below = screen.cut_text("╯").1 else panic("the note has no border")
+  rows = below.lines().map(row => row.trim())
+  pace_row = rows.find_where(row => row.contains("s a step")) else panic("there's no pace")
+  rows[..pace_row].join(" ").trim()
+}
+
 // Returns the labels that are highlighted.
 fn Writer.highlight(self) -> List<Text> {
   labels = ui.highlighted_text(@pane.frame(0))
@@ -1185,12 +1194,13 @@ test "a change that's undone while the folder is away doesn't hide a correction"
   })
 }
 
-// Waits for the program to end well, and returns what it printed once the screen had closed.
-fn Writer.last_words(self) -> Text {
-  expect @process.wait_for_exit(1s) == 0
+// Waits for the program to end with this status, and returns what it printed once the screen had
+// closed.
+fn Writer.last_words(self, status: Int = 0) -> Text {
+  expect @process.wait_for_exit(1s) == status
   output = @process.terminal_output()
   after = output.cut_text("\x1b[?1049l").1 else panic("the screen didn't close")
-  after.trim()
+  after.trim().lines().join("\n")
 }
 
 test "Save and quit prints where the version that it replaced is, if there is one" with scenarios {
@@ -1292,9 +1302,12 @@ test "the new day's notice names that copy, even if the day was slow to open" wi
   with_machine(files: [(friday_file, [0xff])], () => {
     var writer = Writer.slip()
     writer.wait_until("08 00:01")
+    expect writer.sees("Can't open 2027-01-08")
     write_file(friday_file, "Tea")
     writer.wait(1m)
-    expect writer.sees("It's a new day.") and writer.sees("2027-01-07.1.bak")
+    expect writer.notice()
+      == "It's a new day. What 2027-01-07.txt had before is in 2027-01-07.1.bak."
+    expect writer.sees("Friday 8") and read_file(first_copy) == "Insulin"
     expect file_names() == ["2027-01-07.1.bak", "2027-01-07.txt", "2027-01-08.txt"]
   })
 }
@@ -1367,5 +1380,98 @@ test "with Escape as a switch, keys that start with its byte aren't taken for it
     expect writer.sees("leave the row")
     writer.press("\x1bOQ")
     expect writer.sees("[escape] this row") and writer.sees("· empty")
+  })
+}
+
+test "in an empty note, Erase and Undo say that there's nothing to do" with scenarios {
+  with_machine(() => {
+    var writer = Writer.start()
+    writer.pick(["Erase"])
+    expect writer.notice() == "There's nothing there."
+    writer.pick(["Undo"])
+    expect writer.notice() == "There's nothing to undo."
+    expect writer.sees("· empty") and file_names().is_empty()
+  })
+}
+
+test "at the fastest pace, Faster says so and stays highlighted" with scenarios {
+  with_machine(files: [("notes/pace", "200")], () => {
+    var writer = Writer.start("notes --hold 0s")
+    for _ in 0..2 {
+      while not writer.highlight().has("Faster") { writer.wait(20ms) }
+      writer.wait(50ms)
+      writer.press(" ")
+    }
+
+    expect writer.notice() == "The pace can't go any further."
+    expect writer.sees("0.2 s a step") and writer.highlight() == ["Faster"]
+  })
+}
+
+test "a pace that can't be kept for next time is still used" with scenarios {
+  with_machine(() => {
+    var writer = Writer.start()
+    write_file("notes/pace/makes_it_a_folder", "")
+    writer.pick(["Slower"])
+    expect writer.sees("1.5 s a step")
+    expect writer.notice().starts_with("Can't keep this pace for next time:")
+  })
+}
+
+test "two days that aren't saved are both named" with scenarios {
+  with_machine(() => {
+    for day in ["05", "06"] { write_file("notes/2027-01-{day}.draft", "Tea") }
+    expect Writer.start_on_thursday().notice() == "Still not saved: 2027-01-05 and 2027-01-06."
+  })
+}
+
+test "of three drafts or unreadable files, the first is named and the rest counted" with scenarios {
+  with_machine(() => {
+    for day in ["04", "05", "06"] { write_file("notes/2027-01-{day}.draft", "Tea") }
+    for name in ["a", "b", "c"] { write_file("notes/{name}.txt", [0xff]) }
+    expect Writer.start_on_thursday().notice()
+      == "Still not saved: 2027-01-04 and 2 more. Can't read a.txt and 2 more for prediction."
+  })
+}
+
+test "Ctrl-C doesn't print a notice that has been shown" with scenarios {
+  with_machine(() => {
+    var writer = Writer.start_on_thursday("09:00")
+    write_file(thursday_file, corrected)
+    writer.pick(["Day…", "Day after"])
+    expect writer.notice() == "Someone changed 2027-01-07.txt. Your version is in 2027-01-07.1.bak."
+    writer.press("\x03")
+    expect writer.last_words(status: 130) == ""
+  })
+}
+
+test "Ctrl-C after a failed try to quit sets his version aside, and prints where" with scenarios {
+  with_machine(() => {
+    var writer = Writer.fail_to_quit(:folder_away)
+    writer.press("\x03")
+    expect writer.last_words(status: 130)
+      == "Someone changed 2027-01-07.txt. Your version is in 2027-01-07.1.bak."
+    expect read_file(thursday_file) == corrected and read_file(first_copy) == as_saved(dose)
+    expect file_names() == ["2027-01-07.1.bak", "2027-01-07.txt"]
+  })
+}
+
+test "a note that's printed at the end is followed by the reason" with scenarios {
+  with_machine(() => {
+    var writer = Writer.fail_to_quit(:disk_full)
+    has_change = each(false, true)
+    Fault.disk_full.during(() => {
+      if has_change { writer.pick(["Keep writing", "!"]) }
+      writer.press("\x03")
+    })
+
+    reason = if has_change {
+      `can't update the draft, so the note is printed above: "notes/2027-01-07.draft"`
+    } else {
+      `the note is printed above. NOT SAVED: "notes/2027-01-07.1.bak"`
+    }
+
+    note = if has_change { "{dose}!" } else { dose }
+    expect writer.last_words(status: 1) == "{note}\ntwoswitch: {reason}: the disk is full"
   })
 }
