@@ -1,94 +1,19 @@
 // These tests run the real main on a simulated machine. Like the writer, they can only watch the
 // screen and press the switches.
 import tasks
-import time
 import unix
 import extra/tui
 import server/scenarios {
-  HostProcess, main_host, move_clock, power_loss, read_file, run_command, set_disk_fault,
-  start_command, write_file,
+  main_host, power_loss, read_file, run_command, set_disk_fault, write_file,
 }
+import ./scenes/machine {
+  Fault, as_saved, corrected, dose, file_names, first_copy, friday_file, january, note_path,
+  set_clock, thursday_file, wednesday_file,
+}
+import ./scenes/writer { Writer, hold }
 
-const hold = 700ms
-
-type Writer { process: HostProcess, pane: tui.Pane, bytes_seen: Size = 0 }
-
-fn with_machine(files: [(Str, [u8])] = [], scene: fn()) {
+pub fn with_machine(files: [(Str, [u8])] = [], scene: fn()) {
   scenarios.run(main, autostart: false, files: files, scene)
-}
-
-fn note_path(days_ahead: Int = 0) -> Text {
-  "notes/{time.date(Clock.now() + 24h * days_ahead)}.txt"
-}
-
-fn Writer.start(arguments: Str = "notes") -> Writer {
-  process = start_command(arguments, has_terminal: true)
-  var writer = Writer { process, pane: tui.Pane.new(80, 24, 0) }
-  writer.wait(100ms)
-  writer
-}
-
-fn Writer.wait(edit self, duration: Duration) {
-  _ = tasks.sleep(duration)
-  output = @process.terminal_output()
-  _ = @pane.push(output.bytes[@bytes_seen..])
-  @bytes_seen = output.size
-}
-
-fn Writer.sees(self, text: Str) -> Bool { @pane.frame(0).text().contains(text) }
-
-// Returns what's between the note and the pace, as one line.
-fn Writer.notice(self) -> Text {
-  screen = @pane.frame(0).text()
-  below = screen.cut_text("╯").1 else panic("the note has no border")
-  rows = below.lines().map(row => row.trim())
-  pace_row = rows.find_where(row => row.contains("s a step")) else panic("there's no pace")
-  rows[..pace_row].join(" ").trim()
-}
-
-// Returns the labels that are highlighted.
-fn Writer.highlight(self) -> List<Text> {
-  labels = ui.highlighted_text(@pane.frame(0))
-  labels.split_text("  ").map(label => Text(label.trim())).filter(label => not label.is_empty())
-}
-
-fn Writer.press(edit self, key: Str) {
-  @process.type_text(key)
-  @wait(100ms)
-}
-
-fn Writer.back(edit self) {
-  @wait(hold)
-  @press("\r")
-}
-
-// Waits for each label's row and presses the switch, and then does the same for the label.
-fn Writer.pick(edit self, labels: [Str]) {
-  for label in labels {
-    @press_at(label)
-    @press_at(label)
-  }
-}
-
-fn Writer.press_at(edit self, label: Str) {
-  if not @reaches(label) {
-    panic("the highlight never reached {label}:\n{@pane.frame(0).text()}")
-  }
-}
-
-// Presses the switch when the label is highlighted. Returns false if it never is.
-fn Writer.reaches(edit self, label: Str) -> Bool {
-  @wait(hold)
-  for _ in 0..200 {
-    @wait(250ms)
-    if @process.exit_code() is not none { return false }
-    if @highlight().any(shown => shown == label) {
-      @press(" ")
-      return true
-    }
-  }
-
-  false
 }
 
 test "letters are written by choosing a row and then a letter" with scenarios {
@@ -686,15 +611,6 @@ fn write_days_with_lines() {
   write_file("notes/old.txt", "Feed the cat.")
 }
 
-// Returns the rows between the pace and More lines.
-fn Writer.lines(self) -> Text {
-  screen = @pane.frame(0).text()
-  (above, some(_)) = screen.cut_text("More lines") else panic("it isn't the page of lines")
-  rows = above.lines().map(row => row.trim()).filter(row => not row.is_empty())
-  pace_row = rows.find_where(row => row.contains("s a step")) else panic("there's no pace")
-  rows[pace_row + 1..].join(" | ")
-}
-
 test "lines are chosen from earlier days, and saved with their count" with scenarios {
   with_machine(() => {
     write_days_with_lines()
@@ -741,31 +657,6 @@ test "a dose that's changed today is the only one offered tomorrow" with scenari
     writer.pick(["Lines…"])
     expect writer.lines() == "Give 6"
   })
-}
-
-const thursday_file = "notes/2027-01-07.txt"
-const friday_file = "notes/2027-01-08.txt"
-const dose = "Give 5 ml at 8."
-
-// Takes a day of January 2027 and a time, as in "07 21:00".
-fn january(day_and_time: Str) -> Moment {
-  time.parse("2027-01-{day_and_time.replace(" ", "T")}:00Z") else panic("it isn't a time")
-}
-
-// The timers don't count the time that's skipped, just as when the computer sleeps.
-fn set_clock(day_and_time: Str) { move_clock(january(day_and_time) - Clock.now()) }
-
-fn Writer.wait_until(edit self, day_and_time: Str) { @wait(january(day_and_time) - Clock.now()) }
-
-fn Writer.start_on_thursday(at: Str = "21:00") -> Writer {
-  set_clock("07 {at}")
-  write_file(thursday_file, dose)
-  Writer.start()
-}
-
-fn file_names() -> List<Text> {
-  paths = main_host().edit_disk((edit disk) => disk.files.keys())
-  paths.filter_map(path => Text(try path.cut_text("notes/").1)).sorted()
 }
 
 test "left alone since the evening, it has the new day's note by a minute past" with scenarios {
@@ -1039,9 +930,6 @@ test "whatever fails as the day turns, what he wrote is kept, and it turns in th
   })
 }
 
-const wednesday_file = "notes/2027-01-06.txt"
-const corrected = "Give 2.5 ml at 8."
-
 test "Lines… offers a dose as it was corrected, and writes that" with scenarios {
   with_machine(files: [(wednesday_file, dose)], () => {
     set_clock("07 09:00")
@@ -1074,31 +962,6 @@ test "Lines… follows a note that's added, and then can't be read" with scenari
   })
 }
 
-const first_copy = "notes/2027-01-07.1.bak"
-
-fn as_saved(text: Str) -> Text { "{text}\n\nPresses saved by prediction: 0\n" }
-
-fn rename_folder(from: Str, to: Str) {
-  main_host().edit_disk((edit disk) => {
-    disk.files =
-      Map.of_pairs(disk.files.map((path, contents) => (path.replace(from, to), contents)))
-    disk.folders = Map.of_pairs(disk.folders.map((path, flag) => (path.replace(from, to), flag)))
-  })
-}
-
-type Fault = folder_away | disk_full
-
-fn Fault.during(self, scene: fn()) {
-  match self {
-    :folder_away => rename_folder("notes", "away")
-    :disk_full => main_host().edit_disk((edit disk) => disk.free_bytes = 0)
-  }
-
-  scene()
-  rename_folder("away", "notes")
-  main_host().edit_disk((edit disk) => disk.free_bytes = 1 << 30)
-}
-
 test "a correction outlasts a fault at midnight, and is the dose on offer" with scenarios {
   with_machine(() => {
     var writer = Writer.start_on_thursday("23:50")
@@ -1112,15 +975,6 @@ test "a correction outlasts a fault at midnight, and is the dose on offer" with 
     writer.pick(["Lines…"])
     expect writer.lines() == corrected
   })
-}
-
-// Someone corrects Thursday's note, and then Save and quit runs into a fault.
-fn Writer.fail_to_quit(fault: Fault) -> Writer {
-  var writer = Writer.start_on_thursday("09:00")
-  write_file(thursday_file, corrected)
-  fault.during(() => writer.pick(["Quit…", "Save and quit"]))
-  expect writer.sees("NOT SAVED") and writer.sees("· not saved")
-  writer
 }
 
 test "a correction outlasts a Save and quit that fails and is chosen again" with scenarios {
@@ -1194,15 +1048,6 @@ test "a change that's undone while the folder is away doesn't hide a correction"
   })
 }
 
-// Waits for the program to end with this status, and returns what it printed once the screen had
-// closed.
-fn Writer.last_words(self, status: Int = 0) -> Text {
-  expect @process.wait_for_exit(1s) == status
-  output = @process.terminal_output()
-  after = output.cut_text("\x1b[?1049l").1 else panic("the screen didn't close")
-  after.trim().lines().join("\n")
-}
-
 test "Save and quit prints where the version that it replaced is, if there is one" with scenarios {
   with_machine(() => {
     var writer = Writer.start_on_thursday("09:00")
@@ -1257,15 +1102,6 @@ test "whichever call fails, quitting says whose version each .bak has" (
       )
     }
   })
-}
-
-// He erases the whole of a saved note by mistake, shortly before midnight.
-fn Writer.slip() -> Writer {
-  set_clock("07 23:50")
-  write_file(thursday_file, "Insulin")
-  var writer = Writer.start()
-  writer.pick(["Erase word"])
-  writer
 }
 
 test "a day that turns by itself keeps the text that it saves over" with scenarios {
