@@ -71,7 +71,7 @@ test "the back switch leaves a row, and writes nothing" with scenarios {
 }
 
 test "a note is predicted from earlier ones, and saved with its count" with scenarios {
-  earlier = "Please open the window.\n\nPresses saved by prediction: 2\n"
+  earlier = as_saved("Please open the window.", presses_saved: 2)
   with_machine(files: [("notes/monday.txt", earlier), ("notes/list.csv", "Eggs")], () => {
     var writer = Writer.start()
     expect writer.sees("· empty") and not writer.sees("Presses") and not writer.sees("Eggs")
@@ -79,17 +79,17 @@ test "a note is predicted from earlier ones, and saved with its count" with scen
     expect writer.sees("· not saved") and read_file(note_path()) is none
     writer.pick(["Save"])
     expect writer.sees("· saved")
-    expect read_file(note_path()) == "Please open \n\nPresses saved by prediction: 20\n"
+    expect read_file(note_path()) == as_saved("Please open ", presses_saved: 20)
   })
 }
 
 test "quitting asks first and saves, and the note carries on next time" with scenarios {
   with_machine(() => {
-    write_file(note_path(), "Tea \n\nPresses saved by prediction: 10\n")
+    write_file(note_path(), as_saved("Tea ", presses_saved: 10))
     var writer = Writer.start()
     writer.pick(["Quit…", "Keep writing", "tea", "Quit…", "Save and quit"])
     expect writer.process.wait_for_exit(1s) == 0
-    expect read_file(note_path()) == "Tea tea \n\nPresses saved by prediction: 16\n"
+    expect read_file(note_path()) == as_saved("Tea tea ", presses_saved: 16)
     expect Writer.start().sees("Tea tea ▏")
   })
 }
@@ -102,7 +102,7 @@ test "a count that has blanks after it is still the note's count" with scenarios
     var writer = Writer.start()
     expect writer.sees("Tea.▏") and writer.sees("20 presses saved") and not writer.sees("Presses")
     writer.pick(["Save"])
-    expect read_file(note_path()) == "Tea.\n\nPresses saved by prediction: 20\n"
+    expect read_file(note_path()) == as_saved("Tea.", presses_saved: 20)
   })
 }
 
@@ -141,13 +141,14 @@ test "an undone word isn't predicted the next day, even if the undoing wasn't sa
 test "on a full disk it says so, doesn't quit, and can save later" with scenarios {
   with_machine(() => {
     var writer = Writer.start()
-    main_host().edit_disk((edit disk) => disk.free_bytes = 0)
-    writer.pick(["T", "Quit…", "Save and quit"])
-    expect writer.sees("NOT SAVED") and writer.sees("· not saved")
-    main_host().edit_disk((edit disk) => disk.free_bytes = 1 << 30)
+    Fault.disk_full.during(() => {
+      writer.pick(["T", "Quit…", "Save and quit"])
+      expect writer.sees("NOT SAVED") and writer.sees("· not saved")
+    })
+
     writer.pick(["Save and quit"])
     expect writer.process.wait_for_exit(1s) == 0
-    expect read_file(note_path()) == "T\n\nPresses saved by prediction: 0\n"
+    expect read_file(note_path()) == as_saved("T")
   })
 }
 
@@ -174,7 +175,7 @@ test "Save and quit writes a saved note again if its file has gone" with scenari
     expect read_file(path) is none
     writer.pick(["Quit…", "Save and quit"])
     expect writer.process.wait_for_exit(1s) == 0
-    expect read_file(path) == "T\n\nPresses saved by prediction: 0\n"
+    expect read_file(path) == as_saved("T")
   })
 }
 
@@ -185,7 +186,7 @@ test "leaving a saved note that someone has written over keeps both versions" wi
     write_file(note_path(), "Out of milk. Jo")
     writer.pick(["Day…", "Day after"])
     expect read_file(note_path()) == "Out of milk. Jo"
-    expect read_file(note_path().replace("txt", "1.bak")) == "T\n\nPresses saved by prediction: 0\n"
+    expect read_file(note_path().replace("txt", "1.bak")) == as_saved("T")
     expect writer.sees("(tomorrow)") and writer.sees("1.bak")
   })
 }
@@ -195,9 +196,10 @@ test "it doesn't quit if a note that was written over can't be set aside" with s
     write_file(note_path(), "Tea")
     var writer = Writer.start()
     write_file(note_path(), [0xff])
-    main_host().edit_disk((edit disk) => disk.free_bytes = 0)
-    writer.pick(["Quit…", "Save and quit"])
-    expect writer.sees("NOT SAVED") and writer.sees("· not saved") and writer.sees("Tea▏")
+    Fault.disk_full.during(() => {
+      writer.pick(["Quit…", "Save and quit"])
+      expect writer.sees("NOT SAVED") and writer.sees("· not saved") and writer.sees("Tea▏")
+    })
   })
 }
 
@@ -435,11 +437,12 @@ test "a note that can't be kept at all is printed at the end" with scenarios {
   with_machine(() => {
     write_file(note_path(), "Tea\nMilk")
     var writer = Writer.start()
-    main_host().edit_disk((edit disk) => disk.free_bytes = 0)
-    writer.pick(["y"])
-    expect writer.sees("Can't keep a draft")
-    writer.press("\x03")
-    expect writer.process.wait_for_exit(1s) == 1 and writer.sees("Tea\nMilky")
+    Fault.disk_full.during(() => {
+      writer.pick(["y"])
+      expect writer.sees("Can't keep a draft")
+      writer.press("\x03")
+      expect writer.process.wait_for_exit(1s) == 1 and writer.sees("Tea\nMilky")
+    })
   })
 }
 
@@ -462,8 +465,7 @@ test "whatever fails, the note is whole, and what the screen called kept is kept
 
     power_loss()
     file = read_file(note_path())
-    expect file == "{shown}\n\nPresses saved by prediction: 0\n"
-      or (not was_saved and file == "Tea")
+    expect file == as_saved(shown) or (not was_saved and file == "Tea")
     again = Writer.start()
     if was_kept or was_saved {
       expect again.sees("{shown}▏")
@@ -535,11 +537,11 @@ test "turning to tomorrow saves today's note, and predicts from it" with scenari
     var writer = Writer.start()
     writer.pick(["O", "x", "Day…", "Day after"])
     expect writer.sees("(tomorrow) · empty")
-    expect read_file(note_path()) == "Ox\n\nPresses saved by prediction: 0\n"
+    expect read_file(note_path()) == as_saved("Ox")
     writer.back()
     writer.pick(["Ox", "Day…", "Today"])
     expect writer.sees("(today) · saved") and writer.sees("Ox▏")
-    expect read_file(note_path(1)) == "Ox \n\nPresses saved by prediction: 4\n"
+    expect read_file(note_path(1)) == as_saved("Ox ", presses_saved: 4)
 
     // Looking at a day doesn't make a note for it.
     writer.pick(["Day before", "Today"])
@@ -577,9 +579,10 @@ test "a note stays open if it can't be saved, or the next can't be read" with sc
     writer.pick(["T", "Day…", "Day after"])
     expect writer.sees("Can't open") and writer.sees("(today) · saved")
     writer.back()
-    main_host().edit_disk((edit disk) => disk.free_bytes = 0)
-    writer.pick(["e", "Day…", "Day before"])
-    expect writer.sees("NOT SAVED") and writer.sees("Te▏")
+    Fault.disk_full.during(() => {
+      writer.pick(["e", "Day…", "Day before"])
+      expect writer.sees("NOT SAVED") and writer.sees("Te▏")
+    })
   })
 }
 
@@ -623,8 +626,7 @@ test "lines are chosen from earlier days, and saved with their count" with scena
     writer.pick(["Call Tom.", "Give 5 ml at 8."])
     writer.back()
     writer.pick(["Save"])
-    expect read_file(note_path())
-      == "Call Tom.\nGive 5 ml at 8.\n\n\nPresses saved by prediction: 48\n"
+    expect read_file(note_path()) == as_saved("Call Tom.\nGive 5 ml at 8.\n", presses_saved: 48)
   })
 }
 
@@ -683,7 +685,7 @@ test "the new day starts at the letters, and its lines come from the day before"
 }
 
 test "a note that was written ahead is opened on its day" with scenarios {
-  with_machine(files: [(friday_file, "Dentist at 10.\n\nPresses saved by prediction: 6\n")], () => {
+  with_machine(files: [(friday_file, as_saved("Dentist at 10.", presses_saved: 6))], () => {
     var writer = Writer.start_on_thursday()
     writer.wait_until("08 00:01")
     expect writer.sees("Friday 8 January 2027 (today) · saved")
@@ -772,7 +774,7 @@ test "the day waits for a scan to rest, and what he wrote is saved in its own da
 
     writer.wait(1m)
     expect writer.sees("Friday 8") and writer.sees("It's a new day. Saved 2027-01-07.txt.")
-    expect read_file(thursday_file) == "{dose}1234\n\nPresses saved by prediction: 0\n"
+    expect read_file(thursday_file) == as_saved("{dose}1234")
   })
 }
 
@@ -876,18 +878,18 @@ test "a scan carries on after a sleep if the day isn't due to turn, or he presse
 test "a note that can't be saved stays open at midnight, until it can be" with scenarios {
   with_machine(() => {
     var writer = Writer.start_on_thursday("23:50")
-    main_host().edit_disk((edit disk) => disk.free_bytes = 0)
-    writer.pick(["Numbers…", "1"])
-    writer.wait_until("08 00:10")
-    expect writer.sees("Thursday 7 January 2027 (yesterday) · not saved") and writer.sees("8.1▏")
-    expect writer.pane.frame(0).text().count("NOT SAVED") == 1 and not writer.sees("new day")
-    writer.press(" ")
-    writer.pick(["2"])
+    Fault.disk_full.during(() => {
+      writer.pick(["Numbers…", "1"])
+      writer.wait_until("08 00:10")
+      expect writer.sees("Thursday 7 January 2027 (yesterday) · not saved") and writer.sees("8.1▏")
+      expect writer.pane.frame(0).text().count("NOT SAVED") == 1 and not writer.sees("new day")
+      writer.press(" ")
+      writer.pick(["2"])
+    })
 
-    main_host().edit_disk((edit disk) => disk.free_bytes = 1 << 30)
     writer.wait(1m)
     expect writer.sees("Friday 8") and writer.sees("It's a new day.") and not writer.sees("NOT")
-    expect read_file(thursday_file) == "{dose}12\n\nPresses saved by prediction: 0\n"
+    expect read_file(thursday_file) == as_saved("{dose}12")
     expect file_names() == ["2027-01-07.1.bak", "2027-01-07.txt"] and read_file(first_copy) == dose
   })
 }
@@ -904,7 +906,7 @@ test "while today's note can't be read it says so, and sets the old one aside on
     writer.wait(1m)
     expect writer.sees("Tea▏") and writer.sees("It's a new day. Someone changed")
     expect read_file(thursday_file) == "Done. Jo"
-    expect read_file("notes/2027-01-07.1.bak") == "{dose}\n\nPresses saved by prediction: 0\n"
+    expect read_file(first_copy) == as_saved(dose)
   })
 }
 
@@ -920,12 +922,12 @@ test "whatever fails as the day turns, what he wrote is kept, and it turns in th
     if writer.process.exit_code() is none {
       writer.wait(1m)
       expect writer.sees("Friday 8")
-      expect read_file(thursday_file) == "{dose}!\n\nPresses saved by prediction: 0\n"
+      expect read_file(thursday_file) == as_saved("{dose}!")
     }
 
     power_loss()
     kept = read_file("notes/2027-01-07.draft") else read_file(thursday_file)
-    expect kept == "{dose}!\n\nPresses saved by prediction: 0\n" and read_file(friday_file) is none
+    expect kept == as_saved("{dose}!") and read_file(friday_file) is none
     expect read_file(thursday_file) == dose or read_file(first_copy) == dose
   })
 }
@@ -941,8 +943,7 @@ test "Lines… offers a dose as it was corrected, and writes that" with scenario
     writer.pick(["Lines…"])
     expect writer.lines() == corrected
     writer.pick([corrected])
-    expect read_file("notes/2027-01-07.draft")
-      == "{corrected}\n\n\nPresses saved by prediction: 34\n"
+    expect read_file("notes/2027-01-07.draft") == as_saved("{corrected}\n", presses_saved: 34)
     writer.pick(["Undo"])
     expect writer.sees("· empty") and writer.lines() == corrected
   })

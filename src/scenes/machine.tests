@@ -14,7 +14,10 @@ pub fn note_path(days_ahead: Int = 0) -> Text {
   "notes/{time.date(Clock.now() + 24h * days_ahead)}.txt"
 }
 
-pub fn as_saved(text: Str) -> Text { "{text}\n\nPresses saved by prediction: 0\n" }
+// Returns a saved note's file. It doesn't call `Contents.encode`, since it checks that.
+pub fn as_saved(text: Str, presses_saved: Int = 0) -> Text {
+  "{text}\n\nPresses saved by prediction: {presses_saved}\n"
+}
 
 pub fn file_names() -> List<Text> {
   paths = main_host().edit_disk((edit disk) => disk.files.keys())
@@ -31,6 +34,7 @@ pub fn set_clock(day_and_time: Str) { move_clock(january(day_and_time) - Clock.n
 
 pub type Fault = folder_away | disk_full
 
+// Plays the scene with this fault, and then mends it.
 pub fn Fault.during(self, scene: fn()) {
   match self {
     :folder_away => rename_folder("notes", "away")
