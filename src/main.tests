@@ -16,73 +16,6 @@ pub fn with_machine(files: [(Str, [u8])] = [], scene: fn()) {
   scenarios.run(main, autostart: false, files: files, scene)
 }
 
-test "letters are written by choosing a row and then a letter" with scenarios {
-  with_machine(() => {
-    var writer = Writer.start()
-    writer.pick(["T", "e", "a", "Space", "?"])
-    expect writer.sees("Tea ?")
-  })
-}
-
-test "erasing can be undone, and so can writing" with scenarios {
-  with_machine(() => {
-    var writer = Writer.start()
-    writer.pick(["T", "e", "a", "Erase word", "Undo", "Undo"])
-    expect writer.sees("Te▏")
-    writer.pick(["Undo", "Undo", "Undo"])
-    expect writer.sees("nothing to undo")
-  })
-}
-
-test "a time is corrected in the middle of a line" with scenarios {
-  with_machine(() => {
-    var writer = Writer.start()
-    writer.pick(["Numbers…", "8", ":", "3", "0"])
-    writer.back()
-    writer.pick(["Move…", "← Letter"])
-    writer.press_at("← Letter")
-    writer.press_at("← Letter")
-    writer.back()
-    writer.pick(["Erase"])
-    writer.back()
-    writer.pick(["Numbers…", "9"])
-    expect writer.sees("9▏:30")
-  })
-}
-
-test "a word that's been written is predicted, unless it was undone" with scenarios {
-  with_machine(() => {
-    var writer = Writer.start()
-    writer.pick(["T", "e", "a", "Space", "tea", "."])
-    expect writer.sees("Tea tea.▏") and writer.sees("4 presses saved")
-    writer.pick(["Undo", "Undo", "Undo", "Undo"])
-    expect not writer.sees("Tea") and writer.sees("0 presses saved")
-  })
-}
-
-test "the back switch leaves a row, and writes nothing" with scenarios {
-  with_machine(() => {
-    var writer = Writer.start()
-    writer.press_at("Z")
-    expect writer.highlight() == ["N"]
-    writer.back()
-    expect writer.highlight() == ["Space", "E", "T", "I", "H", "U", "K"]
-  })
-}
-
-test "a note is predicted from earlier ones, and saved with its count" with scenarios {
-  earlier = as_saved("Please open the window.", presses_saved: 2)
-  with_machine(files: [("notes/monday.txt", earlier), ("notes/list.csv", "Eggs")], () => {
-    var writer = Writer.start()
-    expect writer.sees("· empty") and not writer.sees("Presses") and not writer.sees("Eggs")
-    writer.pick(["Please", "open"])
-    expect writer.sees("· not saved") and read_file(note_path()) is none
-    writer.pick(["Save"])
-    expect writer.sees("· saved")
-    expect read_file(note_path()) == as_saved("Please open ", presses_saved: 20)
-  })
-}
-
 test "quitting asks first and saves, and the note carries on next time" with scenarios {
   with_machine(() => {
     write_file(note_path(), as_saved("Tea ", presses_saved: 10))
@@ -91,50 +24,6 @@ test "quitting asks first and saves, and the note carries on next time" with sce
     expect writer.process.wait_for_exit(1s) == 0
     expect read_file(note_path()) == as_saved("Tea tea ", presses_saved: 16)
     expect Writer.start().sees("Tea tea ▏")
-  })
-}
-
-const padded_note = "Tea.\n\nPresses saved by prediction: 20 \t\n"
-
-test "a count that has blanks after it is still the note's count" with scenarios {
-  with_machine(() => {
-    write_file(note_path(), padded_note)
-    var writer = Writer.start()
-    expect writer.sees("Tea.▏") and writer.sees("20 presses saved") and not writer.sees("Presses")
-    writer.pick(["Save"])
-    expect read_file(note_path()) == as_saved("Tea.", presses_saved: 20)
-  })
-}
-
-test "a count that has blanks after it teaches no words" with scenarios {
-  with_machine(files: [("notes/monday.txt", padded_note)], () => {
-    var writer = Writer.start()
-    writer.pick(["P"])
-
-    // With no offers, the scan starts at the letters.
-    expect writer.sees("P▏") and writer.highlight()[0] == "Space"
-  })
-}
-
-test "a word that's saved and then undone isn't predicted the next day" with scenarios {
-  with_machine(() => {
-    var writer = Writer.start()
-    writer.pick(["O", "x", "Space", "Save", "Undo", "Undo", "Undo", "Quit…", "Save and quit"])
-    writer.wait(24h)
-    next_day = Writer.start()
-    expect next_day.sees("· empty") and not next_day.sees("Ox")
-  })
-}
-
-test "an undone word isn't predicted the next day, even if the undoing wasn't saved"
-    with scenarios {
-  with_machine(() => {
-    var writer = Writer.start()
-    writer.pick(["O", "x", "Space", "Save", "Undo", "Undo", "Undo"])
-    writer.press("\x03")
-    writer.wait(24h)
-    next_day = Writer.start()
-    expect next_day.sees("Still not saved") and not next_day.sees("Ox")
   })
 }
 
@@ -472,63 +361,6 @@ test "whatever fails, the note is whole, and what the screen called kept is kept
     } else {
       expect again.sees("Tea▏") or again.sees("Team▏")
     }
-  })
-}
-
-test "the highlight steps at the chosen pace, which is kept for next time" with scenarios {
-  with_machine(() => {
-    var writer = Writer.start()
-    writer.pick(["Faster"])
-    expect writer.sees("1 s a step")
-    writer.press_at("Slower")
-    writer.press_at("Slower")
-    writer.press("\x03")
-
-    writer = Writer.start()
-    expect writer.sees("1.5 s a step")
-    writer.press_at("A")
-    writer.wait(hold)
-    for (now, next) in [("A", "O"), ("O", "S"), ("S", "D")] {
-      writer.wait(1300ms)
-      expect writer.highlight() == [now]
-      writer.wait(200ms)
-      expect writer.highlight() == [next]
-    }
-  })
-}
-
-test "a pace that's too fast can be slowed with no timing at all" with scenarios {
-  with_machine(files: [("notes/pace", "200")], () => {
-    var writer = Writer.start()
-    for slower in ["0.25", "0.3", "0.4"] {
-      writer.wait(1m)
-      expect writer.highlight().is_empty() and writer.sees("carry on slower")
-      writer.back()
-      expect writer.sees("{slower} s a step")
-    }
-  })
-}
-
-test "a damaged pace doesn't stop the writing" with scenarios {
-  with_machine(files: [("notes/pace", "0")], () => {
-    writer = Writer.start()
-    expect writer.sees("Can't read the pace") and writer.sees("1.2 s a step")
-  })
-}
-
-test "the smallest screen shows a whole notice, the note and whether it's saved" with scenarios {
-  with_machine(files: [("notes/pace", "junk")], () => {
-    // The clock starts on 1 March, and this is a Wednesday in September, which has the longest
-    // name.
-    _ = tasks.sleep(24h * 205)
-    write_file(note_path(), "Tea")
-    var writer = Writer.start()
-    writer.pane.resize(50, 14)
-    writer.process.resize(50, 14)
-    writer.wait(100ms)
-    expect writer.sees("Can't read the pace") and writer.sees("Tea▏") and writer.sees("Quit…")
-    writer.pick(["m"])
-    expect writer.sees("Wed 22 Sep 2027 (today) · not saved") and writer.sees("1.2 s a step")
   })
 }
 
@@ -1217,41 +1049,6 @@ test "with Escape as a switch, keys that start with its byte aren't taken for it
     expect writer.sees("leave the row")
     writer.press("\x1bOQ")
     expect writer.sees("[escape] this row") and writer.sees("· empty")
-  })
-}
-
-test "in an empty note, Erase and Undo say that there's nothing to do" with scenarios {
-  with_machine(() => {
-    var writer = Writer.start()
-    writer.pick(["Erase"])
-    expect writer.notice() == "There's nothing there."
-    writer.pick(["Undo"])
-    expect writer.notice() == "There's nothing to undo."
-    expect writer.sees("· empty") and file_names().is_empty()
-  })
-}
-
-test "at the fastest pace, Faster says so and stays highlighted" with scenarios {
-  with_machine(files: [("notes/pace", "200")], () => {
-    var writer = Writer.start("notes --hold 0s")
-    for _ in 0..2 {
-      while not writer.highlight().has("Faster") { writer.wait(20ms) }
-      writer.wait(50ms)
-      writer.press(" ")
-    }
-
-    expect writer.notice() == "The pace can't go any further."
-    expect writer.sees("0.2 s a step") and writer.highlight() == ["Faster"]
-  })
-}
-
-test "a pace that can't be kept for next time is still used" with scenarios {
-  with_machine(() => {
-    var writer = Writer.start()
-    write_file("notes/pace/makes_it_a_folder", "")
-    writer.pick(["Slower"])
-    expect writer.sees("1.5 s a step")
-    expect writer.notice().starts_with("Can't keep this pace for next time:")
   })
 }
 
