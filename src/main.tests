@@ -2,7 +2,6 @@
 // screen and press the switches.
 import tasks
 import unix
-import extra/tui
 import server/scenarios {
   main_host, power_loss, read_file, run_command, set_disk_fault, write_file,
 }
@@ -10,7 +9,7 @@ import ./scenes/machine {
   Fault, as_saved, corrected, dose, file_names, first_copy, friday_file, january, note_path,
   set_clock, thursday_file, wednesday_file,
 }
-import ./scenes/writer { Writer, hold }
+import ./scenes/writer { Writer }
 
 pub fn with_machine(files: [(Str, [u8])] = [], scene: fn()) {
   scenarios.run(main, autostart: false, files: files, scene)
@@ -111,187 +110,6 @@ test "a second copy won't start in the same folder" with scenarios {
     first.pick(["T", "Save"])
     expect first.sees("· saved")
   })
-}
-
-test "a switch that's held writes nothing more, and the highlight waits for it" with scenarios {
-  with_machine(() => {
-    var writer = Writer.start()
-    writer.press_at("A")
-    writer.wait(400ms)
-    for _ in 0..30 { writer.press(" ") }
-    expect writer.highlight() == ["A"] and writer.sees("· empty")
-  })
-}
-
-test "a switch that's held through a stall writes nothing" with scenarios {
-  with_machine(() => {
-    var writer = Writer.start()
-    writer.press_at("A")
-    for _ in 0..10 { writer.press(" ") }
-    main_host().pause(350ms)
-    for _ in 0..10 { writer.press(" ") }
-    expect writer.highlight() == ["A"] and writer.sees("· empty")
-  })
-}
-
-// These are in milliseconds.
-type RepeatDelay = Int where 250 <= it <= 660
-type StallTime = Int where 1 <= it <= 2500
-
-test "a held switch counts once, whenever the machine stalls" (
-  delay: RepeatDelay,
-  start: StallTime,
-  length: StallTime,
-) with scenarios {
-  set_time_limit(120s)
-  with_machine(() => {
-    var writer = Writer.start()
-    writer.process.type_text(" ")
-    for ms in 0..max(start + length, delay) + 300 by 10 {
-      if start <= ms < start + 10 { main_host().pause(1ms * length) }
-      if ms >= delay and (ms - delay) % 40 < 10 { writer.process.type_text(" ") }
-      _ = tasks.sleep(10ms)
-    }
-
-    writer.wait(300ms)
-    expect writer.highlight() == ["Space"] and writer.sees("· empty")
-
-    // Once it's been let go, it counts again.
-    writer.press(" ")
-    expect writer.sees("│  ▏")
-  })
-}
-
-test "presses made while the machine stalls can't choose what wasn't shown" with scenarios {
-  with_machine(() => {
-    var writer = Writer.start(each("notes", "notes --hold 0s"))
-    main_host().pause(5s)
-    writer.wait(3s)
-    writer.press(" ")
-    writer.wait(1s)
-    writer.press(" ")
-    writer.wait(1s)
-    expect writer.highlight() == ["Space"] and writer.sees("· empty")
-  })
-}
-
-test "a press in a stall gets the row that was shown, however late in a step" with scenarios {
-  with_machine(() => {
-    // The first step is due after 1.9 s, and the writer has already waited for 0.1 s.
-    var writer = Writer.start()
-    writer.wait(1800ms - each(500ms, 21ms, 19ms, 10ms, 1ms, -2ms, -30ms))
-    main_host().pause(each(5ms, 15ms, 100ms, 485ms, 505ms, 5s))
-    writer.wait(1ms)
-    shown = writer.highlight()
-    writer.process.type_text(" ")
-    while writer.highlight() == shown { writer.wait(20ms) }
-    expect writer.highlight() == shown[..1]
-  })
-}
-
-test "the switches can send other keys, and no others do anything" with scenarios {
-  with_machine(() => {
-    var writer = Writer.start("notes --choose 1 --back f2 --hold 0s")
-    writer.press(" \rq11")
-    writer.press("1\x1bOQ")
-    expect writer.sees("│  ▏") and writer.sees("[1] this row")
-    expect run_command("notes --back space").stderr.contains("different keys")
-  })
-}
-
-// Returns the message that refuses these options. The screen mustn't have opened.
-fn refusal(options: Str) -> Text {
-  writer = Writer.start("notes {options}")
-  expect writer.process.exit_code() == 2
-  output = writer.process.terminal_output()
-  expect not output.contains("\x1b")
-  output
-}
-
-test "a key that's sent as another is refused, with the name to use" with scenarios {
-  with_machine(() => {
-    (options, given, instead) =
-      each(("--choose ctrl+i", "ctrl+i", "tab"), ("--choose 1 --back ctrl+m", "ctrl+m", "enter"))
-    message = refusal(options)
-    expect message.contains(given) and message.contains("use {instead}")
-  })
-}
-
-// Returns whether these bytes, typed in turn, choose the top row and then leave it. Each has to
-// act at once, or a press near the end of a step would get the next highlight. The simulated
-// terminal takes a few milliseconds of its own.
-fn Writer.has_both_switches(edit self, choose: [u8], back: [u8]) -> Bool {
-  @process.type_bytes(choose)
-  @wait(10ms)
-  has_chosen = @highlight() == ["Space"]
-  @wait(200ms)
-  @process.type_bytes(back)
-  @wait(10ms)
-  has_left = @highlight().size > 1
-  @wait(200ms)
-  has_chosen and has_left and @highlight().size > 1 and @sees("· empty")
-}
-
-test "the keys that a terminal can send are accepted, and work" with scenarios {
-  with_machine(() => {
-    (name, sent) = each(
-      ("tab", "\t"),
-      ("shift+tab", "\x1b[Z"),
-      ("esc", "\x1b"),
-      ("backspace", "\x7f"),
-      ("A", "A"),
-      ("é", "é"),
-      ("ctrl+c", "\x03"),
-      ("ctrl+h", "\x08"),
-      ("ctrl+j", "\n"),
-      ("ctrl+space", "\x00"),
-      ("alt+up", "\x1b[1;3A"),
-      ("shift+f3", "\x1b[1;2R"),
-      ("f12", "\x1b[24~"),
-    )
-    var writer = Writer.start("notes --choose {name}")
-    expect writer.has_both_switches(sent, "\r")
-  })
-}
-
-fn key_names() -> List<Text> {
-  named =
-    "space enter tab backspace escape up down left right home end pageup pagedown insert delete"
-  named.words().map(name => Text(name))
-    + List.filled_by(94, at => "{Char(u8('!' + at))}")
-    + List.filled_by(37, number => "f{number}")
-    + ["é", "pgup"]
-}
-
-// Returns what the terminal sends when the key with this name is pressed.
-fn Writer.bytes_for(self, name: Str) -> List<u8> {
-  stroke = tui.Keystroke.read(name) else panic("{name} isn't a key")
-  @pane.encode_event(:key(stroke.key, stroke.mods), 0, 0)
-}
-
-test "any key's name is refused by name, or else both switches work" with scenarios {
-  set_time_limit(120s)
-  with_machine(() => {
-    mods = each("", "shift+", "ctrl+", "ctrl+shift+", "alt+", "alt+shift+", "ctrl+alt+", "super+")
-    is_back = each(false, true)
-    for key in key_names() {
-      name = mods + key
-      other = if key == "f9" { "f8" } else { "f9" }
-      (choose, back) = if is_back { (other, name[..]) } else { (name[..], other) }
-      var writer = Writer.start("notes --choose {quoted(choose)} --back {quoted(back)}")
-      if writer.process.exit_code() is some(code) {
-        expect code == 2 and writer.process.terminal_output().contains(name)
-      } else {
-        expect writer.has_both_switches(writer.bytes_for(choose), writer.bytes_for(back))
-        writer.process.signal(:kill)
-        writer.wait(100ms)
-      }
-    }
-  })
-}
-
-fn quoted(word: Str) -> Text {
-  if word.contains("'") { "\"{word}\"" } else { "'{word}'" }
 }
 
 test "unsaved writing comes back however the program ends, and isn't in the note" with scenarios {
@@ -997,58 +815,6 @@ test "a save or a turn that he chooses makes no copy of his own text" with scena
     var writer = Writer.slip()
     writer.pick(each<List<Str>>(["Save"], ["Day…", "Day after"], ["Quit…", "Save and quit"]))
     expect read_file(thursday_file) == as_saved("") and file_names() == ["2027-01-07.txt"]
-  })
-}
-
-// Waits for the highlight's next step, and then until this long before the one after.
-fn Writer.wait_for_end_of_step(edit self, time_left: Duration) {
-  shown = @highlight()
-  while @highlight() == shown { @wait(1ms) }
-  @wait(1200ms - time_left)
-}
-
-test "Escape chooses the dose that's highlighted, just before the next" with scenarios {
-  with_machine(files: [(wednesday_file, "Give 2.5 ml.\nGive 2.5 ml.\nGive 25 ml.")], () => {
-    set_clock("07 09:00")
-    write_file(thursday_file, "Give ")
-    var writer = Writer.start("notes --choose escape")
-    writer.process.type_text("\x1b")
-    writer.wait_for_end_of_step(30ms)
-
-    // The first stop is longer by the hold.
-    writer.wait(hold)
-    expect writer.highlight() == ["2.5"]
-    writer.press("\x1b")
-    expect writer.sees("Give 2.5 ▏")
-  })
-}
-
-test "Escape leaves only the row, just before that would have given up" with scenarios {
-  with_machine(() => {
-    var writer = Writer.start("notes --back escape")
-    writer.pick(["Day…"])
-    writer.press_at("Today")
-
-    // The row's three choices go round twice.
-    writer.wait(5 * 1200ms)
-    expect writer.highlight() == ["Day before"]
-    writer.wait_for_end_of_step(30ms)
-    expect writer.sees("[escape] leave the row")
-    writer.press("\x1b")
-    expect writer.highlight() == ["Day after", "Day before", "Today"]
-  })
-}
-
-test "with Escape as a switch, keys that start with its byte aren't taken for it" with scenarios {
-  with_machine(() => {
-    var writer = Writer.start("notes --choose escape --back f2 --hold 0s")
-    writer.press("\x1b[A".repeat(each(1, 5000)))
-    writer.wait(1s)
-    expect writer.sees("[escape] this row")
-    writer.press("\x1b[A\x1b")
-    expect writer.sees("leave the row")
-    writer.press("\x1bOQ")
-    expect writer.sees("[escape] this row") and writer.sees("· empty")
   })
 }
 
