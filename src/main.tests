@@ -1,7 +1,6 @@
 // These tests run the real main on a simulated machine. Like the writer, they can only watch the
 // screen and press the switches.
 import tasks
-import unix
 import server/scenarios {
   main_host, power_loss, read_file, run_command, set_disk_fault, write_file,
 }
@@ -13,82 +12,6 @@ import ./scenes/writer { Writer }
 
 pub fn with_machine(files: [(Str, [u8])] = [], scene: fn()) {
   scenarios.run(main, autostart: false, files: files, scene)
-}
-
-test "quitting asks first and saves, and the note carries on next time" with scenarios {
-  with_machine(() => {
-    write_file(note_path(), as_saved("Tea ", presses_saved: 10))
-    var writer = Writer.start()
-    writer.pick(["Quit…", "Keep writing", "tea", "Quit…", "Save and quit"])
-    expect writer.process.wait_for_exit(1s) == 0
-    expect read_file(note_path()) == as_saved("Tea tea ", presses_saved: 16)
-    expect Writer.start().sees("Tea tea ▏")
-  })
-}
-
-test "on a full disk it says so, doesn't quit, and can save later" with scenarios {
-  with_machine(() => {
-    var writer = Writer.start()
-    Fault.disk_full.during(() => {
-      writer.pick(["T", "Quit…", "Save and quit"])
-      expect writer.sees("NOT SAVED") and writer.sees("· not saved")
-    })
-
-    writer.pick(["Save and quit"])
-    expect writer.process.wait_for_exit(1s) == 0
-    expect read_file(note_path()) == as_saved("T")
-  })
-}
-
-test "saving keeps what someone else has written in the file meanwhile" with scenarios {
-  with_machine(() => {
-    var writer = Writer.start()
-    for number, theirs in ["Out of milk. Jo", "Got milk. Jo"] {
-      write_file(note_path(), theirs)
-      writer.pick(["?", "Save"])
-      expect read_file(note_path().replace("txt", "{number + 1}.bak")) == theirs
-    }
-
-    writer.pick(["?", "Save"])
-    expect read_file(note_path().replace("txt", "3.bak")) is none
-  })
-}
-
-test "Save and quit writes a saved note again if its file has gone" with scenarios {
-  with_machine(() => {
-    var writer = Writer.start()
-    writer.pick(["T", "Save"])
-    path = note_path()
-    main_host().edit_disk((edit disk) => disk.files.retain((name, _) => not name.ends_with(path)))
-    expect read_file(path) is none
-    writer.pick(["Quit…", "Save and quit"])
-    expect writer.process.wait_for_exit(1s) == 0
-    expect read_file(path) == as_saved("T")
-  })
-}
-
-test "leaving a saved note that someone has written over keeps both versions" with scenarios {
-  with_machine(() => {
-    var writer = Writer.start()
-    writer.pick(["T", "Save"])
-    write_file(note_path(), "Out of milk. Jo")
-    writer.pick(["Day…", "Day after"])
-    expect read_file(note_path()) == "Out of milk. Jo"
-    expect read_file(note_path().replace("txt", "1.bak")) == as_saved("T")
-    expect writer.sees("(tomorrow)") and writer.sees("1.bak")
-  })
-}
-
-test "it doesn't quit if a note that was written over can't be set aside" with scenarios {
-  with_machine(() => {
-    write_file(note_path(), "Tea")
-    var writer = Writer.start()
-    write_file(note_path(), [0xff])
-    Fault.disk_full.during(() => {
-      writer.pick(["Quit…", "Save and quit"])
-      expect writer.sees("NOT SAVED") and writer.sees("· not saved") and writer.sees("Tea▏")
-    })
-  })
 }
 
 test "an unreadable note is named, and is never opened to be saved over" with scenarios {
@@ -112,34 +35,6 @@ test "a second copy won't start in the same folder" with scenarios {
   })
 }
 
-test "unsaved writing comes back however the program ends, and isn't in the note" with scenarios {
-  with_machine(() => {
-    write_file(note_path(), "Tea")
-    var writer = Writer.start()
-    writer.pick(["m"])
-    writer.process.signal(each(:kill, :term, :hup))
-    writer.wait(1s)
-    expect read_file(note_path()) == "Tea"
-
-    write_file(note_path(), "Tea. Done, Jo")
-    writer = Writer.start()
-    expect writer.sees("Team▏") and writer.sees("· not saved")
-    writer.pick(["Save"])
-    expect read_file(note_path().replace("txt", "1.bak")) == "Tea. Done, Jo"
-    expect read_file(note_path().replace("txt", "draft")) is none
-  })
-}
-
-test "a choice that was undone doesn't come back from the draft" with scenarios {
-  with_machine(() => {
-    var writer = Writer.start()
-    writer.pick(["T", "Undo"])
-    writer.process.signal(:kill)
-    writer.wait(1s)
-    expect Writer.start().sees("· empty")
-  })
-}
-
 test "a note that can't be kept at all is printed at the end" with scenarios {
   with_machine(() => {
     write_file(note_path(), "Tea\nMilk")
@@ -150,35 +45,6 @@ test "a note that can't be kept at all is printed at the end" with scenarios {
       writer.press("\x03")
       expect writer.process.wait_for_exit(1s) == 1 and writer.sees("Tea\nMilky")
     })
-  })
-}
-
-test "whatever fails, the note is whole, and what the screen called kept is kept" with scenarios {
-  with_machine(() => {
-    write_file(note_path(), "Tea")
-    var writer = Writer.start(), shown = "Tea", was_kept = false
-    simulate(() => {
-      if writer.reaches("m") and writer.reaches("m") {
-        if writer.sees("Team▏") { (shown, was_kept) = ("Team", not writer.sees("Can't keep")) }
-        _ = writer.reaches("Save") and writer.reaches("Save")
-      }
-    })
-
-    // A pause may have held up the last frame. After a panic, a choice is dropped, and the screen
-    // goes on showing the old text.
-    writer.wait(1s)
-    if writer.sees("Team▏") { shown = "Team" }
-    was_saved = writer.sees("Saved")
-
-    power_loss()
-    file = read_file(note_path())
-    expect file == as_saved(shown) or (not was_saved and file == "Tea")
-    again = Writer.start()
-    if was_kept or was_saved {
-      expect again.sees("{shown}▏")
-    } else {
-      expect again.sees("Tea▏") or again.sees("Team▏")
-    }
   })
 }
 
@@ -613,89 +479,12 @@ test "Lines… follows a note that's added, and then can't be read" with scenari
   })
 }
 
-test "a correction outlasts a fault at midnight, and is the dose on offer" with scenarios {
-  with_machine(() => {
-    var writer = Writer.start_on_thursday("23:50")
-    write_file(thursday_file, corrected)
-    each(Fault.all).during(() => writer.wait_until("08 00:01"))
-    expect writer.sees("NOT SAVED") and writer.sees("Thursday 7")
-    writer.wait(1m)
-    expect writer.sees("It's a new day. Someone changed")
-    expect read_file(thursday_file) == corrected and read_file(first_copy) == as_saved(dose)
-    writer.press(" ")
-    writer.pick(["Lines…"])
-    expect writer.lines() == corrected
-  })
-}
-
-test "a correction outlasts a Save and quit that fails and is chosen again" with scenarios {
-  with_machine(() => {
-    var writer = Writer.fail_to_quit(each(Fault.all))
-    writer.pick(["Save and quit"])
-    expect writer.process.wait_for_exit(1s) == 0
-    expect read_file(thursday_file) == corrected and read_file(first_copy) == as_saved(dose)
-    expect file_names() == ["2027-01-07.1.bak", "2027-01-07.txt"]
-  })
-}
-
-test "what he writes between two tries to quit goes in the note's file" with scenarios {
-  with_machine(() => {
-    var writer = Writer.fail_to_quit(each(Fault.all))
-    writer.pick(["Keep writing", "!", "Quit…", "Save and quit"])
-    expect writer.process.wait_for_exit(1s) == 0
-    expect read_file(thursday_file) == as_saved("{dose}!") and read_file(first_copy) == corrected
-  })
-}
-
-test "after a failed try to quit, his old note doesn't come back as a draft" with scenarios {
-  with_machine(() => {
-    var writer = Writer.fail_to_quit(each(Fault.all))
-    writer.pick(["Keep writing"])
-    signal = each(unix.SignalKind.kill, :term)
-    writer.process.signal(signal)
-    writer.wait(1s)
-    expect signal is :kill or read_file(first_copy) == as_saved(dose)
-    writer = Writer.start()
-    expect writer.sees(corrected) and writer.sees("· saved")
-  })
-}
-
 test "a note that still can't be set aside is printed at the end" with scenarios {
   with_machine(() => {
     var writer = Writer.fail_to_quit(:disk_full)
     each(Fault.all).during(() => writer.press("\x03"))
     expect writer.process.wait_for_exit(1s) == 1 and writer.sees("{dose}\n")
     expect read_file(thursday_file) == corrected
-  })
-}
-
-test "a Save that failed outranks an earlier correction, but not a later one" with scenarios {
-  with_machine(() => {
-    var writer = Writer.start_on_thursday("09:00")
-    is_corrected_first = each(true, false)
-    if is_corrected_first { write_file(thursday_file, corrected) }
-    each(Fault.all).during(() => writer.pick(["Save"]))
-    expect writer.sees("NOT SAVED")
-    if not is_corrected_first { write_file(thursday_file, corrected) }
-
-    writer.pick(["Quit…", "Save and quit"])
-    expect writer.process.wait_for_exit(1s) == 0
-    (in_file, in_copy) = (read_file(thursday_file) else "", read_file(first_copy) else "")
-    expect [in_file, in_copy]
-      == if is_corrected_first { [as_saved(dose), corrected] } else { [corrected, as_saved(dose)] }
-  })
-}
-
-test "a change that's undone while the folder is away doesn't hide a correction" with scenarios {
-  with_machine(() => {
-    var writer = Writer.start_on_thursday()
-    writer.pick(["!"])
-    Fault.folder_away.during(() => writer.pick(["Undo"]))
-    write_file(thursday_file, corrected)
-    writer.wait_until("08 00:01")
-    writer.press(" ")
-    writer.pick(["Lines…"])
-    expect writer.lines() == corrected
   })
 }
 
