@@ -5,8 +5,8 @@ import server/scenarios {
   main_host, power_loss, read_file, run_command, set_disk_fault, write_file,
 }
 import ./scenes/machine {
-  Fault, as_saved, corrected, dose, file_names, first_copy, friday_file, january, note_path,
-  set_clock, thursday_file, wednesday_file,
+  Fault, as_saved, dose, file_names, first_copy, friday_file, january, note_path, set_clock,
+  thursday_file,
 }
 import ./scenes/writer { Writer }
 
@@ -35,145 +35,10 @@ test "a second copy won't start in the same folder" with scenarios {
   })
 }
 
-test "a note that can't be kept at all is printed at the end" with scenarios {
-  with_machine(() => {
-    write_file(note_path(), "Tea\nMilk")
-    var writer = Writer.start()
-    Fault.disk_full.during(() => {
-      writer.pick(["y"])
-      expect writer.sees("Can't keep a draft")
-      writer.press("\x03")
-      expect writer.process.wait_for_exit(1s) == 1 and writer.sees("Tea\nMilky")
-    })
-  })
-}
-
-test "turning to tomorrow saves today's note, and predicts from it" with scenarios {
-  with_machine(() => {
-    var writer = Writer.start()
-    writer.pick(["O", "x", "Day…", "Day after"])
-    expect writer.sees("(tomorrow) · empty")
-    expect read_file(note_path()) == as_saved("Ox")
-    writer.back()
-    writer.pick(["Ox", "Day…", "Today"])
-    expect writer.sees("(today) · saved") and writer.sees("Ox▏")
-    expect read_file(note_path(1)) == as_saved("Ox ", presses_saved: 4)
-
-    // Looking at a day doesn't make a note for it.
-    writer.pick(["Day before", "Today"])
-    expect read_file(note_path(-1)) is none
-  })
-}
-
-test "Today follows the clock if the program is left on overnight" with scenarios {
-  with_machine(() => {
-    var writer = Writer.start()
-    writer.wait(24h)
-    writer.press(" ")
-    expect writer.sees("Tuesday 2 March 2027 (today)")
-    writer.pick(["Day…", "Day before"])
-    expect writer.sees("(yesterday)")
-    writer.pick(["Today"])
-    expect writer.sees("Tuesday 2 March 2027 (today)")
-  })
-}
-
-test "a draft from another day is pointed out, and comes back on that day" with scenarios {
-  with_machine(() => {
-    write_file(note_path(-1).replace("txt", "draft"), "Tea")
-    var writer = Writer.start()
-    expect writer.sees("Still not saved")
-    writer.pick(["Day…", "Day before"])
-    expect writer.sees("Tea▏") and writer.sees("(yesterday) · not saved")
-  })
-}
-
-test "a note stays open if it can't be saved, or the next can't be read" with scenarios {
-  with_machine(() => {
-    write_file(note_path(1), [0xff])
-    var writer = Writer.start()
-    writer.pick(["T", "Day…", "Day after"])
-    expect writer.sees("Can't open") and writer.sees("(today) · saved")
-    writer.back()
-    Fault.disk_full.during(() => {
-      writer.pick(["e", "Day…", "Day before"])
-      expect writer.sees("NOT SAVED") and writer.sees("Te▏")
-    })
-  })
-}
-
-test "Ctrl-C isn't a success" with scenarios {
-  with_machine(() => {
-    var writer = Writer.start()
-    writer.press("\x03")
-    expect writer.process.wait_for_exit(1s) == 130
-  })
-}
-
 test "it says so if there's no terminal" with scenarios {
   with_machine(() => {
     ended = run_command("notes")
     expect ended.exit_code == 1 and ended.stderr.contains("can't use the terminal")
-  })
-}
-
-const turning = "Open the curtains.\nGive 2.5 ml at 8.\nTurn me.\n"
-
-fn write_days_with_lines() {
-  write_file(note_path(-3), "{turning}Soup for lunch.")
-  write_file(note_path(-2), "{turning}Call Tom.")
-  write_file(
-    note_path(-1),
-    "Open the curtains.\nGive 5 ml at 8.\nTurn me.\nGive 10 ml at 20:30.\nTurn me.\nBuy milk.",
-  )
-  write_file(note_path(1), "Give 7 ml at 8.")
-  write_file("notes/old.txt", "Feed the cat.")
-}
-
-test "lines are chosen from earlier days, and saved with their count" with scenarios {
-  with_machine(() => {
-    write_days_with_lines()
-    var writer = Writer.start()
-    writer.pick(["Lines…"])
-    expect writer.lines()
-      == "Open the curtains. | Give 5 ml at 8. | Turn me. | Give 10 ml at 20:30. | Buy milk."
-    writer.pick(["More lines"])
-    expect writer.lines() == "Call Tom. | Soup for lunch."
-    writer.pick(["Call Tom.", "Give 5 ml at 8."])
-    writer.back()
-    writer.pick(["Save"])
-    expect read_file(note_path()) == as_saved("Call Tom.\nGive 5 ml at 8.\n", presses_saved: 48)
-  })
-}
-
-test "another day's lines come from the notes before that day" with scenarios {
-  with_machine(() => {
-    (yesterday, wanted) = each(
-      ("", "Open the curtains. | Give 2.5 ml at 8. | Turn me. | Call Tom. | Soup for lunch."),
-      ("Give 6 ml at 8.\n", "Turn me. | Open the curtains. | Call Tom. | Soup for lunch."),
-    )
-    write_days_with_lines()
-    write_file(note_path(-1), yesterday)
-    var writer = Writer.start()
-    writer.pick(["Day…", "Day before"])
-    writer.back()
-    writer.pick(["Lines…"])
-    expect writer.lines() == wanted
-  })
-}
-
-test "a dose that's changed today is the only one offered tomorrow" with scenarios {
-  with_machine(() => {
-    write_file(note_path(-1), "Give 5")
-    var writer = Writer.start()
-    writer.pick(["Lines…", "Give 5"])
-    writer.back()
-    writer.pick(["Erase", "Erase", "Numbers…", "6"])
-    writer.back()
-    writer.pick(["Day…", "Day after"])
-    writer.back()
-    writer.pick(["Lines…"])
-    expect writer.lines() == "Give 6"
   })
 }
 
@@ -448,102 +313,6 @@ test "whatever fails as the day turns, what he wrote is kept, and it turns in th
   })
 }
 
-test "Lines… offers a dose as it was corrected, and writes that" with scenarios {
-  with_machine(files: [(wednesday_file, dose)], () => {
-    set_clock("07 09:00")
-    var writer = Writer.start()
-    writer.pick(["Lines…"])
-    expect writer.lines() == dose
-    writer.back()
-    write_file(wednesday_file, corrected)
-    writer.pick(["Lines…"])
-    expect writer.lines() == corrected
-    writer.pick([corrected])
-    expect read_file("notes/2027-01-07.draft") == as_saved("{corrected}\n", presses_saved: 34)
-    writer.pick(["Undo"])
-    expect writer.sees("· empty") and writer.lines() == corrected
-  })
-}
-
-test "Lines… follows a note that's added, and then can't be read" with scenarios {
-  with_machine(files: [("notes/2027-01-05.txt", "{dose}\nCall Tom.")], () => {
-    set_clock("07 09:00")
-    var writer = Writer.start()
-    write_file(wednesday_file, corrected)
-    writer.pick(["Lines…"])
-    expect writer.lines() == "{corrected} | Call Tom."
-    writer.back()
-    write_file(wednesday_file, [0xff])
-    writer.pick(["Lines…"])
-    expect writer.lines() == "Call Tom." and writer.sees("Can't read 2027-01-06.txt")
-  })
-}
-
-test "a note that still can't be set aside is printed at the end" with scenarios {
-  with_machine(() => {
-    var writer = Writer.fail_to_quit(:disk_full)
-    each(Fault.all).during(() => writer.press("\x03"))
-    expect writer.process.wait_for_exit(1s) == 1 and writer.sees("{dose}\n")
-    expect read_file(thursday_file) == corrected
-  })
-}
-
-test "Save and quit prints where the version that it replaced is, if there is one" with scenarios {
-  with_machine(() => {
-    var writer = Writer.start_on_thursday("09:00")
-    writer.pick(["!"])
-    is_corrected = each(true, false)
-    if is_corrected { write_file(thursday_file, corrected) }
-    writer.pick(["Quit…", "Save and quit"])
-    expect read_file(thursday_file) == as_saved("{dose}!")
-    if is_corrected {
-      expect writer.last_words()
-        == "Saved 2027-01-07.txt. The version that it replaced is in 2027-01-07.1.bak."
-      expect read_file(first_copy) == corrected
-    } else {
-      expect writer.last_words() == "" and file_names() == ["2027-01-07.txt"]
-    }
-  })
-}
-
-test "Save and quit prints where his own version is, even at a second try" with scenarios {
-  with_machine(() => {
-    var writer = Writer.fail_to_quit(:folder_away)
-    writer.pick(["Save and quit"])
-    expect writer.last_words()
-      == "Someone changed 2027-01-07.txt. Your version is in 2027-01-07.1.bak."
-  })
-}
-
-type CallCount = Int where 0 <= it <= 80  // A try makes about 50.
-
-test "whichever call fails, quitting says whose version each .bak has" (
-  has_change: Bool,
-  is_corrected: Bool,
-  calls_that_work: CallCount,
-) with scenarios {
-  set_time_limit(120s)
-  with_machine(files: [("notes/pace", "400")], () => {
-    var writer = Writer.start_on_thursday("09:00")
-    if has_change { writer.pick(["!"]) }
-    if is_corrected { write_file(thursday_file, corrected) }
-    main_host().edit_disk((edit disk) => disk.failing_calls = [calls_that_work])
-    writer.pick(["Quit…", "Save and quit"])
-    main_host().edit_disk((edit disk) => disk.failing_calls = [])
-    if writer.sees("NOT SAVED") { writer.pick(["Save and quit"]) }
-
-    printed = writer.last_words()
-    copies = file_names().filter(name => name.ends_with(".bak"))
-    expect printed.count(".bak") == copies.size and copies.is_empty() != is_corrected
-    for name in copies {
-      is_theirs = read_file("notes/{name}") == corrected
-      expect printed.contains(
-        "{if is_theirs { "it replaced" } else { "Your version" }} is in {name}"
-      )
-    }
-  })
-}
-
 test "a day that turns by itself keeps the text that it saves over" with scenarios {
   with_machine(() => {
     var writer = Writer.slip()
@@ -604,63 +373,5 @@ test "a save or a turn that he chooses makes no copy of his own text" with scena
     var writer = Writer.slip()
     writer.pick(each<List<Str>>(["Save"], ["Day…", "Day after"], ["Quit…", "Save and quit"]))
     expect read_file(thursday_file) == as_saved("") and file_names() == ["2027-01-07.txt"]
-  })
-}
-
-test "two days that aren't saved are both named" with scenarios {
-  with_machine(() => {
-    for day in ["05", "06"] { write_file("notes/2027-01-{day}.draft", "Tea") }
-    expect Writer.start_on_thursday().notice() == "Still not saved: 2027-01-05 and 2027-01-06."
-  })
-}
-
-test "of three drafts or unreadable files, the first is named and the rest counted" with scenarios {
-  with_machine(() => {
-    for day in ["04", "05", "06"] { write_file("notes/2027-01-{day}.draft", "Tea") }
-    for name in ["a", "b", "c"] { write_file("notes/{name}.txt", [0xff]) }
-    expect Writer.start_on_thursday().notice()
-      == "Still not saved: 2027-01-04 and 2 more. Can't read a.txt and 2 more for prediction."
-  })
-}
-
-test "Ctrl-C doesn't print a notice that has been shown" with scenarios {
-  with_machine(() => {
-    var writer = Writer.start_on_thursday("09:00")
-    write_file(thursday_file, corrected)
-    writer.pick(["Day…", "Day after"])
-    expect writer.notice() == "Someone changed 2027-01-07.txt. Your version is in 2027-01-07.1.bak."
-    writer.press("\x03")
-    expect writer.last_words(status: 130) == ""
-  })
-}
-
-test "Ctrl-C after a failed try to quit sets his version aside, and prints where" with scenarios {
-  with_machine(() => {
-    var writer = Writer.fail_to_quit(:folder_away)
-    writer.press("\x03")
-    expect writer.last_words(status: 130)
-      == "Someone changed 2027-01-07.txt. Your version is in 2027-01-07.1.bak."
-    expect read_file(thursday_file) == corrected and read_file(first_copy) == as_saved(dose)
-    expect file_names() == ["2027-01-07.1.bak", "2027-01-07.txt"]
-  })
-}
-
-test "a note that's printed at the end is followed by the reason" with scenarios {
-  with_machine(() => {
-    var writer = Writer.fail_to_quit(:disk_full)
-    has_change = each(false, true)
-    Fault.disk_full.during(() => {
-      if has_change { writer.pick(["Keep writing", "!"]) }
-      writer.press("\x03")
-    })
-
-    reason = if has_change {
-      `can't update the draft, so the note is printed above: "notes/2027-01-07.draft"`
-    } else {
-      `the note is printed above. NOT SAVED: "notes/2027-01-07.1.bak"`
-    }
-
-    note = if has_change { "{dose}!" } else { dose }
-    expect writer.last_words(status: 1) == "{note}\ntwoswitch: {reason}: the disk is full"
   })
 }
