@@ -32,15 +32,6 @@ pub fn Writer.fail_to_quit(fault: Fault) -> Writer {
   writer
 }
 
-// He erases the whole of a saved note by mistake, shortly before midnight.
-pub fn Writer.slip() -> Writer {
-  set_clock("07 23:50")
-  write_file(thursday_file, "Insulin")
-  var writer = Writer.start()
-  writer.pick(["Erase word"])
-  writer
-}
-
 pub fn Writer.wait(edit self, duration: Duration) {
   _ = tasks.sleep(duration)
   output = @process.terminal_output()
