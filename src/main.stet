@@ -50,17 +50,23 @@ const time_to_stop = 5s
 
 type State { desk: Desk, controls: Controls }
 
+// Handles a key or a timer, and draws the screen.
+fn run_frame(edit state: State, edit provider: ui.ViewProvider) {
+  with ui.View = edit provider {
+    state.controls.handle_events(edit state.desk)
+    view.show(state.desk.app, state.desk.title(), state.controls.keys)
+  }
+}
+
 // Takes over the terminal, runs the editor until it ends, and then puts the terminal back.
-fn run_on_screen(edit state: State) -> ui.Ending {
+fn run_on_screen(
+  edit state: State,
+  frame: concurrent fn(edit State, edit ui.ViewProvider),
+) -> ui.Ending {
   options = ui.Options { uses_mouse: false, uses_alt: false }
   hurrier = Hurrier.new([state.controls.keys.choose, state.controls.keys.back])
   (ending, received) = terminal.full_screen(time_to_stop, screen => {
-    with ScreenIo = screen.io(), ScreenIo = hurrier {
-      ui.run(edit state, options, (edit draft, edit provider) => with ui.View = edit provider {
-        draft.controls.handle_events(edit draft.desk)
-        view.show(draft.desk.app, draft.desk.title(), draft.controls.keys)
-      })
-    }
+    with ScreenIo = screen.io(), ScreenIo = hurrier { ui.run(edit state, options, frame) }
   })
 
   // If a signal stopped the program, it exits by that signal once main has returned.
@@ -72,7 +78,8 @@ fn print_lines(text: Str) {
   for line in text.lines() { Console.print(printf.replace_control_chars(line)) }
 }
 
-fn main() -> u8 {
+// The frame is a parameter so that a test can make one slow.
+fn run(frame: concurrent fn(edit State, edit ui.ViewProvider)) -> u8 {
   options = cli.read<Options>("twoswitch") catch e { return cli.report(e) }
   keys = options.keys() catch e { return cli.report(e) }
   local = zone.local(system.time_zone()) catch e { return io.report(1, "twoswitch: {e}") }
@@ -91,7 +98,7 @@ fn main() -> u8 {
   opened = Desk.start(Folder.new(path), local) catch e { return io.report(1, "twoswitch: {e}") }
 
   var state = State { desk: opened, controls: Controls.new(keys, options.hold) }
-  ending = run_on_screen(edit state) catch e {
+  ending = run_on_screen(edit state, frame) catch e {
     return io.report(1, "twoswitch: can't use the terminal: {e}")
   }
 
@@ -114,3 +121,5 @@ fn main() -> u8 {
     :interrupted => 130  // as a shell reports Ctrl-C
   }
 }
+
+fn main() -> u8 { run(run_frame) }

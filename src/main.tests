@@ -1,12 +1,20 @@
-// These tests run the real main on a simulated machine. Like the writer, they can only watch the
-// screen and press the switches.
+// Starting the program, and its frames. The other tests of the whole program are in scenes/.
 import tasks
 import server/scenarios { run_command, write_file }
 import ./scenes/machine { note_path, set_clock }
 import ./scenes/writer { Writer }
 
+// Plays the scene on a simulated machine that has these files, where it can start the real main.
 pub fn with_machine(files: [(Str, [u8])] = [], scene: fn()) {
   scenarios.run(main, autostart: false, files: files, scene)
+}
+
+// The frame that turns the day takes a second longer once its events have been handled. With years
+// of notes, that's when the old day's counts are freed.
+fn run_frame_with_slow_turn(edit state: State, edit provider: ui.ViewProvider) {
+  was_due = state.desk.is_turn_due()
+  run_frame(edit state, edit provider)
+  if was_due and not state.desk.is_turn_due() { _ = tasks.sleep(1s) }
 }
 
 test "an unreadable note is named, and is never opened to be saved over" with scenarios {
@@ -37,29 +45,10 @@ test "it says so if there's no terminal" with scenarios {
   })
 }
 
-// Runs the editor as main does, but the frame that turns the day takes a second longer once its
-// events have been handled. With years of notes, that's when the old day's counts are freed.
-fn run_with_slow_turn() -> u8 {
-  io.make_folders("notes")
-  keys = Keys { choose: key_names.read("space"), back: key_names.read("enter") }
-  opened = Desk.start(Folder.new("notes"), zone.local(system.time_zone()))
-  var state = State { desk: opened, controls: Controls.new(keys, 0s) }
-  _ = terminal.full_screen(time_to_stop, screen => with ScreenIo = screen.io() {
-    ui.run(edit state, ui.Options {}, (edit draft, edit provider) => with ui.View = edit provider {
-      was_due = draft.desk.is_turn_due()
-      draft.controls.handle_events(edit draft.desk)
-      if was_due and not draft.desk.is_turn_due() { _ = tasks.sleep(1s) }
-      view.show(draft.desk.app, draft.desk.title(), draft.controls.keys)
-    })
-  })
-
-  0
-}
-
 test "presses that are made while the new day is slow to draw choose nothing" with scenarios {
-  scenarios.run(() => run_with_slow_turn() catch _ { 1 }, autostart: false, () => {
+  scenarios.run(() => run(run_frame_with_slow_turn), autostart: false, () => {
     set_clock("07 21:00")
-    var writer = Writer.start("")
+    var writer = Writer.start("notes --hold 0s")
     writer.wait(1m)
     set_clock("08 08:00")
     for _ in 0..4 { writer.press(" ") }
