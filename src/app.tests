@@ -12,13 +12,25 @@ fn app_for(opened: Note) -> App {
   App.new(opened, Learned { words: Frozen.of(counts), lines: History.new([earlier]) })
 }
 
+// From the start of a scan, waits for the action's row. From the start of that row, waits for the
+// action.
+pub fn wait_for(edit state: App, action: Action) {
+  rows = state.scanner.rows
+  steps = if state.scanner.highlight is :cell(row, _) {
+    rows[row].find(action) else panic("it has moved")
+  } else {
+    rows.find_where(actions => actions.has(action)) else panic("it isn't on the board")
+  }
+
+  for _ in 0..steps { state.step() }
+}
+
 // Makes a choice as the writer would, by waiting and pressing.
 fn App.pick(edit self, action: Action) -> Request? {
   if @scanner.highlight is :cell(_, _) { _ = @press(:back) }
-  row = @scanner.rows.find_where(actions => actions.has(action)) else panic("it isn't on the board")
-  for _ in 0..row { @step() }
+  wait_for(edit self, action)
   _ = @press(:choose)
-  for _ in 0..(@scanner.rows[row].find(action) else panic("it has moved")) { @step() }
+  wait_for(edit self, action)
   @press(:choose)
 }
 

@@ -1,4 +1,6 @@
-// Runs of writing over several days, compared with what the writer last saw in each day's note.
+// Random runs of a Desk on a fake disk, with no screen. A `WriterStep` is something that he does.
+// Each other kind of step adds what one test is about: an assistant, the clock, earlier notes or
+// faults.
 import clock { FakeClock }
 import io
 import system { FakeDisk }
@@ -9,26 +11,28 @@ import ./predictor { Counts }
 
 with Fs, Disk, FileInfo, FileControl = FakeDisk.new()
 
-fn started() -> Desk {
-  io.make_folders("notes")
-  Desk.start(Folder.new("notes"), Zone.new_utc())
+fn started(folder: Str = "notes") -> Desk {
+  io.make_folders("./{folder}")
+  Desk.start(Folder.new("./{folder}"), Zone.new_utc())
 }
 
-// Makes each choice as the writer would, by waiting and pressing, from the first page.
+fn text_in(name: Str) -> Text {
+  note_file.decode(io.read_text("notes/{name}") catch io.Error { reason: :missing, .. } { "" }).text
+}
+
+// Makes each choice, from the first page. The presses go through the desk, so they reach the disk.
 fn Desk.pick(edit self, actions: [Action]) {
   for _ in 0..2 { @press(:back) }
   for action in actions {
-    rows = @app.scanner.rows
-    row = rows.find_where(choices => choices.has(action)) else panic("it isn't on the board")
-    for steps in [row, rows[row].find(action) else panic("it has moved")] {
-      for _ in 0..steps { @app.step() }
+    for _ in 0..2 {
+      app.wait_for(edit @app, action)
       @press(:choose)
     }
   }
 }
 
 // A restart stands for any way that the program can end, since it gets no warning.
-type Deed =
+type WriterStep =
   | letter
   | space
   | erase_word
@@ -39,10 +43,10 @@ type Deed =
   | restart
   | restart_next_day
 
-type Deeds = List<Deed> where it.size <= 30
+type WriterSteps = List<WriterStep> where it.size <= 30
 
-fn Desk.perform(edit self, deed: Deed) {
-  match deed {
+fn Desk.perform(edit self, step: WriterStep) {
+  match step {
     :letter => @pick([:change(:write('t'))])
     :space => @pick([:change(:write(' '))])
     :erase_word => @pick([:change(:erase_word)])
@@ -58,10 +62,10 @@ fn Desk.perform(edit self, deed: Deed) {
   }
 }
 
-test "the offers come from each note as the writer left it, saved or not" (deeds: Deeds) {
+test "the offers come from each note as the writer left it, saved or not" (steps: WriterSteps) {
   var desk = started(), notes = Map<Date, List<Char>>()
-  for deed in deeds {
-    desk.perform(deed)
+  for step in steps {
+    desk.perform(step)
     notes[desk.day] = desk.app.note.chars()
 
     var others = Counts.new()
@@ -74,8 +78,30 @@ test "the offers come from each note as the writer left it, saved or not" (deeds
   }
 }
 
-type Event = writer(Deed) | quit | assistant_writes | assistant_removes
-type Events = List<Event> where it.size <= 30
+type Evenings = List<WriterSteps> where it.size <= 4
+
+test "whatever he leaves open, a night wipes out no text that was saved" (evenings: Evenings) {
+  var desk = started()
+  for steps in evenings {
+    for step in steps { desk.perform(step) }
+
+    names = io.list_names("notes").filter(name => not name.ends_with(".draft"))
+    saved = names.map(name => (copy name, text_in(name)))
+    (day, his) = (desk.day, desk.app.note.text())
+    while not desk.is_turn_due() { _ = tasks.sleep(24h) }
+    desk.follow_date()
+
+    expect text_in("{day}.txt") == his
+    named = io.list_names("notes").filter(name => desk.app.notice.contains(name))
+    for (name, text) in saved {
+      expect text.is_empty() or text_in(name) == text or named.any(other => text_in(other) == text)
+    }
+  }
+}
+
+// He shares the open day's file with an assistant.
+type SharingStep = writer(WriterStep) | quit | assistant_writes | assistant_removes
+type SharingSteps = List<SharingStep> where it.size <= 30
 
 fn is_in_folder(text: Str) -> Bool {
   for name in io.list_names("notes") {
@@ -85,12 +111,12 @@ fn is_in_folder(text: Str) -> Bool {
   false
 }
 
-test "whoever changes the files, the program loses nobody's writing" (events: Events) {
+test "whoever changes the files, the program loses nobody's writing" (steps: SharingSteps) {
   var desk = started(), theirs = Map<Date, Text>()
-  for number, event in events {
+  for number, step in steps {
     (day, his) = (desk.day, desk.app.note.text())
-    match event {
-      :writer(deed) => desk.perform(deed)
+    match step {
+      :writer(own) => desk.perform(own)
       :quit => {
         desk.pick([:turn_to(:quitting), :request(:quit)])
         expect desk.has_quit
@@ -106,8 +132,8 @@ test "whoever changes the files, the program loses nobody's writing" (events: Ev
       }
     }
 
-    if event is :writer(:day_before | :day_after) { expect desk.day != day }
-    if event is :quit | :writer(:save | :day_before | :day_after) {
+    if step is :writer(:day_before | :day_after) { expect desk.day != day }
+    if step is :quit | :writer(:save | :day_before | :day_after) {
       expect his.is_empty() or is_in_folder(his)
     }
 
@@ -117,20 +143,20 @@ test "whoever changes the files, the program loses nobody's writing" (events: Ev
   }
 }
 
-// The clock moves by up to five days, either way.
-type Happening = writer(Deed) | clock_moves(hours: i8) | date_is_polled | night_passes
-type Happenings = List<Happening> where it.size <= 30
+// The date changes while he writes. The clock moves by up to five days, either way.
+type ClockStep = writer(WriterStep) | clock_moves(hours: i8) | date_is_polled | night_passes
+type ClockSteps = List<ClockStep> where it.size <= 30
 
 test "however the clock moves, it turns when the date moves on, and only to today" (
-  happenings: Happenings,
+  steps: ClockSteps,
 ) with Clock = FakeClock.new() {
   var desk = started(), last_date = desk.today(), notes = Map<Date, Text>()
-  for happening in happenings {
+  for step in steps {
     before = desk.day
-    match happening {
-      :writer(deed) => {
-        desk.perform(deed)
-        if deed is :day_before | :day_after | :restart | :restart_next_day {
+    match step {
+      :writer(own) => {
+        desk.perform(own)
+        if own is :day_before | :day_after | :restart | :restart_next_day {
           last_date = desk.today()
         }
       }
@@ -152,7 +178,7 @@ test "however the clock moves, it turns when the date moves on, and only to toda
     }
 
     // Each day has what he left in it.
-    expect desk.app.note.text() == (notes.get(desk.day) else "") or happening is :writer(_)
+    expect desk.app.note.text() == (notes.get(desk.day) else "") or step is :writer(_)
     notes[desk.day] = desk.app.note.text()
   }
 }
@@ -160,8 +186,10 @@ test "however the clock moves, it turns when the date moves on, and only to toda
 type DaysAgo = Int where 1 <= it <= 3
 type Writing = dose(u8) | other_line | not_utf8 | removed
 type Visit { days_ago: DaysAgo, is_draft: Bool, writing: Writing }
-type Moves = List<Move> where it.size <= 20
-type Move = assistant(Visit) | opens_lines | opens_lines_with_folder_away | night_passes
+
+// He writes nothing, and looks at Lines… while an assistant changes the earlier notes.
+type LinesStep = assistant(Visit) | opens_lines | opens_lines_with_folder_away | night_passes
+type LinesSteps = List<LinesStep> where it.size <= 20
 
 fn Visit.carry_out(self, open_day: Date) {
   day = open_day.plus_days(-@days_ago) else panic("it's in the calendar")
@@ -195,10 +223,12 @@ fn Desk.open_lines(edit self) -> List<Text> {
   })
 }
 
-test "whatever becomes of the earlier notes, Lines… opens on what they say now" (moves: Moves) {
+test "whatever becomes of the earlier notes, Lines… opens on what they say now" (
+  steps: LinesSteps,
+) {
   var desk = started()
-  for move in moves {
-    match move {
+  for step in steps {
+    match step {
       :assistant(visit) => visit.carry_out(desk.day)
       :opens_lines => expect desk.open_lines() == lines_in_folder(desk.day)
       :opens_lines_with_folder_away => {
@@ -217,13 +247,16 @@ test "whatever becomes of the earlier notes, Lines… opens on what they say now
 type Way = save | quit | day_after | midnight
 type CallCount = Int where 0 <= it <= 80  // A try makes about 50.
 type Fault = folder_away | disk_full | call_fails(after: CallCount)
-type Step = letter(Fault) | undo(Fault) | assistant_writes | assistant_removes | keeps(Way, Fault)
-type Steps = List<Step> where it.size <= 12
 
-fn started_in(name: Str) -> Desk {
-  io.make_folders("./{name}")
-  Desk.start(Folder.new("./{name}"), Zone.new_utc())
-}
+// Each thing that he does meets a fault, and is tried again if it fails.
+type RetryStep =
+  | letter(Fault)
+  | undo(Fault)
+  | assistant_writes
+  | assistant_removes
+  | keeps(Way, Fault)
+
+type RetrySteps = List<RetryStep> where it.size <= 12
 
 // Returns whether the note was saved or left.
 fn Desk.try_to_keep(edit self, way: Way) -> Bool {
@@ -263,16 +296,16 @@ fn files_in(folder: Str, first: Date) -> List<Text> {
 
 // Takes the steps in a folder of that name, and returns its files after each. A try that fails is
 // made again once the fault has passed.
-fn files_after(steps: Steps, folder: Str, has_faults: Bool) -> List<List<Text>> {
-  var desk = started_in(folder), history = List<List<Text>>()
+fn files_after(steps: RetrySteps, folder: Str, has_faults: Bool) -> List<List<Text>> {
+  var desk = started(folder), history = List<List<Text>>()
   first = desk.day
   io.save("./{folder}/{first}.txt", "Give 5 ml.")
-  desk = started_in(folder)
+  desk = started(folder)
   for number, step in steps {
     match step {
       :letter(fault) | :undo(fault) => {
-        deed: Deed = if step is :undo(_) { :undo } else { :letter }
-        if has_faults { fault.during(folder, () => desk.perform(deed)) } else { desk.perform(deed) }
+        own: WriterStep = if step is :undo(_) { :undo } else { :letter }
+        if has_faults { fault.during(folder, () => desk.perform(own)) } else { desk.perform(own) }
         desk.update_draft()
       }
       :assistant_writes => io.save("./{folder}/{desk.day}.txt", "Give {number}.5 ml.")
@@ -289,7 +322,7 @@ fn files_after(steps: Steps, folder: Str, has_faults: Bool) -> List<List<Text>> 
         }
 
         desk.update_draft()
-        if way is :quit { desk = started_in(folder) }
+        if way is :quit { desk = started(folder) }
       }
     }
 
@@ -299,7 +332,9 @@ fn files_after(steps: Steps, folder: Str, has_faults: Bool) -> List<List<Text>> 
   history
 }
 
-test "a try that fails and is made again leaves the files as if nothing had failed" (steps: Steps) {
+test "a try that fails and is made again leaves the files as if nothing had failed" (
+  steps: RetrySteps,
+) {
   expect files_after(steps, "faulty", has_faults: true)
     == files_after(steps, "smooth", has_faults: false)
 }
@@ -312,29 +347,4 @@ test "a save over a correction names its copy, whichever call failed at the firs
     "notes",
     true,
   )
-}
-
-type Evenings = List<Deeds> where it.size <= 4
-
-fn text_in(name: Str) -> Text {
-  note_file.decode(io.read_text("notes/{name}") catch io.Error { reason: :missing, .. } { "" }).text
-}
-
-test "whatever he leaves open, a night wipes out no text that was saved" (evenings: Evenings) {
-  var desk = started()
-  for deeds in evenings {
-    for deed in deeds { desk.perform(deed) }
-
-    names = io.list_names("notes").filter(name => not name.ends_with(".draft"))
-    saved = names.map(name => (copy name, text_in(name)))
-    (day, his) = (desk.day, desk.app.note.text())
-    while not desk.is_turn_due() { _ = tasks.sleep(24h) }
-    desk.follow_date()
-
-    expect text_in("{day}.txt") == his
-    named = io.list_names("notes").filter(name => desk.app.notice.contains(name))
-    for (name, text) in saved {
-      expect text.is_empty() or text_in(name) == text or named.any(other => text_in(other) == text)
-    }
-  }
 }

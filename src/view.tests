@@ -172,11 +172,10 @@ test "the cursor stays in sight at the edge of the smallest screen" {
   expect frame_of(app_with(text), smallest).text().contains("▏")
 }
 
-// Lines… is the sixth choice of the last row.
 fn app_at_lines(earlier: Str) -> App {
   var state = App.new(Note.new(""), Learned { lines: History.new([earlier]) })
-  for steps in [state.scanner.rows.size - 1, 5] {
-    for _ in 0..steps { state.step() }
+  for _ in 0..2 {
+    app.wait_for(edit state, :turn_to(:lines))
     _ = state.press(:choose)
   }
 
