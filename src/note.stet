@@ -205,11 +205,12 @@ fn Note.change_for(self, wanted: Edit) -> Change? {
   }
 }
 
-// Punctuation takes the place of the space that came with a predicted word. A slash or a dash does
-// so only after a digit, where it carries the number on.
+// Closing punctuation takes the place of the space that came with a predicted word. After a digit,
+// so does any sign that carries the number on.
 fn Note.writing(self, char: Char) -> Change {
   follows_predicted_space = @marks[..@cursor].last() is some(last) and last.is_predicted_space()
-  carries_number_on = char is '/' | '-' and @cursor >= 2 and @marks[@cursor - 2].char.is_digit()
+  carries_number_on =
+    words.is_number_sign(char) and @cursor >= 2 and @marks[@cursor - 2].char.is_digit()
   takes_its_place =
     follows_predicted_space and (words.is_closing(char) or char is '\n' | '\'' or carries_number_on)
   written = if @is_capital_next() { unicode.upper_char(char) } else { char }

@@ -63,10 +63,15 @@ pub fn unfinished_start(text: [Char]) -> Size {
   if is_open { last.start } else { text.size }
 }
 
-// A number is digits, with any single . , : / - between two of them.
+// The signs that carry a number on, as in 2.5, 1,000, 8:30, 1/2 and 10-15. The claims spell them
+// out for themselves, so that they check this list.
+pub fn is_number_sign(char: Char) -> Bool { char is '.' | ',' | ':' | '/' | '-' }
+
+// A number is digits, with any single sign between two of them.
 fn is_in_number(text: [Char], at: Int) -> Bool {
   is_digit_at(text, at)
-    or (text.get(at) is some('.' | ',' | ':' | '/' | '-')
+    or (text.get(at) is some(char)
+      and is_number_sign(char)
       and is_digit_at(text, at - 1)
       and is_digit_at(text, at + 1))
 }
@@ -145,12 +150,16 @@ fn joins(text: [Char], at: Size) -> Bool {
   if at == 0 or at + 1 >= text.size { return false }
   (before, char, after) = (text[at - 1], text[at], text[at + 1])
   is_joiner_after(before, char)
-    and if joins_digits(char) { after.is_digit() } else { is_word_char(after) }
+    and if joins_only_digits(char) { after.is_digit() } else { is_word_char(after) }
 }
 
 fn is_joiner_after(before: Char, char: Char) -> Bool {
-  if joins_digits(char) { return before.is_digit() }
-  char is '\'' | '’' | '-' and is_word_char(before)
+  if joins_only_digits(char) { return before.is_digit() }
+  is_word_sign(char) and is_word_char(before)
 }
 
-fn joins_digits(char: Char) -> Bool { char is '.' | ',' | ':' | '/' }
+// The signs that carry any word on, as in don't and check-up.
+fn is_word_sign(char: Char) -> Bool { char is '\'' | '’' | '-' }
+
+// A hyphen is a sign of both kinds, so it joins letters too.
+fn joins_only_digits(char: Char) -> Bool { is_number_sign(char) and not is_word_sign(char) }
