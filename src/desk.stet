@@ -358,7 +358,7 @@ fn Desk.save(edit self, cause: Cause) -> Bool {
   // Forgetting the draft has it removed, even if it's one that a panic left unrecorded.
   (@file, @saved, @draft) = (file, contents, :unknown)
   @clear_failure()
-  @app.tell("Saved {@day}.txt.")
+  @app.tell("Saved {folder.note_name(@day)}.")
   for name in @replaced { @app.tell("The version that it replaced is in {name}.") }
 
   true
@@ -423,7 +423,7 @@ fn Desk.put_away(edit self, cause: Cause) -> Bool {
         :nothing => return @save(cause)
         :changed => {
           name = @folder.set_aside(@day, @contents())
-          @app.tell("Someone changed {@day}.txt. Your version is in {name}.")
+          @app.tell("Someone changed {folder.note_name(@day)}. Your version is in {name}.")
         }
       }
     }
@@ -433,7 +433,9 @@ fn Desk.put_away(edit self, cause: Cause) -> Bool {
   }
 
   @clear_failure()
-  for name in @replaced { @app.tell("What {@day}.txt had before is in {name}.") }
+  for name in @replaced {
+    @app.tell("What {folder.note_name(@day)} had before is in {name}.")
+  }
 
   true
 }
