@@ -1,52 +1,47 @@
 // What the two switches and the passing of time do. This module has no screen, clock or files.
-import ./board { Action, Page, Request }
-import ./learned { Learned }
+import ./board { Action, Board, Request }
 import ./lines { History }
 import ./note { Note }
 import ./pace { Pace }
+import ./predictor { Counts }
 import ./scanner { Scanner }
 import ./switches { Switch }
 
 pub type App {
   pub readonly note: Note,
-  pub readonly other_notes: Frozen<Learned>,
-  pub readonly page: Page = :letters,
-  // How many times running More lines has been chosen.
-  pub readonly more_count: Size = 0,
+  pub readonly board: Board,
   pub readonly scanner: Scanner<Action>,
   pub readonly pace: Pace,
   // Stays on the screen until the next choice, or the next day.
   pub readonly notice: Text = "",
 }
   // The board is never out of date.
-  claim @scanner.rows == board.rows(@page, @note, @other_notes.value, @more_count)
+  claim @scanner.rows == @board.rows(@note)
 
-pub fn App.new(
-  take note: Note,
-  take other_notes: Learned,
-  starting_pace: Pace = pace.usual,
-) -> App {
-  scanner = Scanner.new(board.rows(:letters, note, other_notes))
-  App { note, other_notes: Frozen.of(other_notes), scanner, pace: starting_pace }
+// `words` are those of the other notes.
+pub fn App.new(take note: Note, take words: Counts, starting_pace: Pace = pace.usual) -> App {
+  board = Board { words: Frozen.of(words) }
+  App { scanner: board.new_scan(note), note, board, pace: starting_pace }
 }
 
-// Shows another note, at the same pace and on the same page of the board.
-pub fn App.open(edit self, take note: Note, take other_notes: Learned) {
-  @scanner = Scanner.new(board.rows(@page, note, other_notes, @more_count))
-  (@note, @other_notes) = (note, Frozen.of(other_notes))
+// Shows another note, at the same pace and on the same page of the board. The lines were for the
+// old note's day, so they go, and this day's are read when their page is next opened.
+pub fn App.open(edit self, take note: Note, take words: Counts) {
+  @note = note
+  @board = Board { page: @board.page, more_count: @board.more_count, words: Frozen.of(words) }
+  @scanner = @board.new_scan(@note)
 }
 
 // Offers these lines from now on. That changes the choices, so it starts a new scan.
 pub fn App.offer_lines(edit self, take lines: History) {
-  other_notes = Learned { words: @other_notes.words, lines }
-  @scanner = Scanner.new(board.rows(@page, @note, other_notes, @more_count))
-  @other_notes = Frozen.of(other_notes)
+  @board.lines = Frozen.of(lines)
+  @scanner = @board.new_scan(@note)
 }
 
 // Goes back to the letters, and announces the new day ahead of any other news.
 pub fn App.start_day(edit self) {
-  scanner = Scanner.new(board.rows(:letters, @note, @other_notes.value))
-  (@page, @more_count, @scanner) = (:letters, 0, scanner)
+  (@board.page, @board.more_count) = (:letters, 0)
+  @scanner = @board.new_scan(@note)
   news = replace(edit @notice, "It's a new day.")
   if not news.is_empty() { @tell(news) }
 }
@@ -61,8 +56,7 @@ pub fn App.tell(edit self, news: Str) {
 pub fn App.step(edit self) {
   // Time moves only the highlight.
   claim identical(@scanner.rows, old @scanner.rows) and identical(@note, old @note)
-  claim @page == old @page and @pace == old @pace and identical(@other_notes, old @other_notes)
-  claim @more_count == old @more_count
+  claim identical(@board, old @board) and @pace == old @pace
   claim scanner.is_step(
     @scanner.rows.map(row => row.size),
     old @scanner.highlight,
@@ -88,15 +82,13 @@ pub fn App.press(edit self, switch: Switch) -> Request? {
 
   // Until a choice is made, the note stays as it is, and so does the board unless its page is left.
   claim is_choice or (result is none and identical(@note, old @note))
-  claim is_choice or @page != old @page or identical(@scanner.rows, old @scanner.rows)
+  claim is_choice or @board.page != old @board.page or identical(@scanner.rows, old @scanner.rows)
 
   // After a choice, the board comes from the note as it stands and the other notes, which no press
   // changes. So once undo has restored the note, nothing of the undone choice is left to predict
   // by.
-  claim identical(@other_notes, old @other_notes)
-  claim if is_choice {
-    @scanner.rows == board.rows(@page, @note, @other_notes.value, @more_count)
-  }
+  claim identical(@board.words, old @board.words) and identical(@board.lines, old @board.lines)
+  claim if is_choice { @scanner.rows == @board.rows(@note) }
 
   // A choice does what's highlighted, and nothing else.
   spec chosen = (old self).chosen_by(switch)
@@ -110,7 +102,7 @@ pub fn App.press(edit self, switch: Switch) -> Request? {
 
   claim if chosen is some(:request(request)) { result == request } else { result is none }
   claim if chosen is some(action) {
-    @page == (if action is :turn_to(page) { page } else { old @page })
+    @board.page == (if action is :turn_to(page) { page } else { old @board.page })
       and @pace == match action {
         :slower => pace.slower(old @pace) else old @pace
         :faster => pace.faster(old @pace) else old @pace
@@ -119,10 +111,10 @@ pub fn App.press(edit self, switch: Switch) -> Request? {
   }
 
   // Only More lines brings on other lines, and any other choice goes back to the first.
-  claim @more_count == match chosen {
-    some(:more_lines) => old @more_count + 1
+  claim @board.more_count == match chosen {
+    some(:more_lines) => old @board.more_count + 1
     some(_) => 0
-    none => old @more_count
+    none => old @board.more_count
   }
 
   // With no choice, only the back switch at rest changes the pace, and that slows it.
@@ -136,9 +128,10 @@ pub fn App.press(edit self, switch: Switch) -> Request? {
 
   // Where the highlight goes next.
   claim match (switch, old @scanner.highlight) {
-    (:back, :row(_)) => @scanner.highlight == :row(0) and @page == :letters
-    (:back, _) | (:choose, :resting) => @scanner.highlight == :row(0) and @page == old @page
-    (:choose, :row(row)) => @scanner.highlight == :cell(row, 0) and @page == old @page
+    (:back, :row(_)) => @scanner.highlight == :row(0) and @board.page == :letters
+    (:back, _) | (:choose, :resting) =>
+      @scanner.highlight == :row(0) and @board.page == old @board.page
+    (:choose, :row(row)) => @scanner.highlight == :cell(row, 0) and @board.page == old @board.page
     (:choose, :cell(_, _)) =>
       @scanner.highlight == :row(0) or (chosen is some(action) and action.repeats())
   }
@@ -164,9 +157,9 @@ fn App.back_out(edit self) {
     @change_pace(pace.slower(@pace))
   }
 
-  if @scanner.highlight is :row(_) and @page != :letters {
-    @page = :letters
-    @scanner = Scanner.new(board.rows(@page, @note, @other_notes.value, @more_count))
+  if @scanner.highlight is :row(_) and @board.page != :letters {
+    @board.page = :letters
+    @scanner = @board.new_scan(@note)
   } else {
     @scanner.restart()
   }
@@ -179,13 +172,13 @@ fn App.perform(edit self, action: Action) {
     :undo => if not @note.undo() { @notice = "There's nothing to undo." }
     :slower => @change_pace(pace.slower(@pace))
     :faster => @change_pace(pace.faster(@pace))
-    :turn_to(page) => @page = page
+    :turn_to(page) => @board.page = page
     :more_lines | :request(_) => {}
   }
 
-  @more_count = if action is :more_lines { @more_count + 1 } else { 0 }
-  rows = board.rows(@page, @note, @other_notes.value, @more_count)
-  if not action.repeats() or rows != @scanner.rows { @scanner = Scanner.new(rows) }
+  @board.more_count = if action is :more_lines { @board.more_count + 1 } else { 0 }
+  scan = @board.new_scan(@note)
+  if not action.repeats() or scan.rows != @scanner.rows { @scanner = scan }
 }
 
 fn App.change_pace(edit self, wanted: Pace?) {

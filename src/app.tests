@@ -1,15 +1,21 @@
-import ./lines { History }
+import ./board { Page }
 import ./note { Edit, Motion }
-import ./predictor { Counts }
 
 const earlier = "Please open the window. Please warm the water, then open the curtains."
 
 fn new_app(text: Str = "") -> App { app_for(Note.new(text)) }
 
 fn app_for(opened: Note) -> App {
+  app_knowing(opened, words_from: earlier, lines_from: [earlier])
+}
+
+// Returns an app that has learned the words of one note, and read the lines of others.
+pub fn app_knowing(opened: Note, words_from: Str = "", lines_from: [Text?] = []) -> App {
   var counts = Counts.new()
-  counts.learn(earlier.char_list())
-  App.new(opened, Learned { words: Frozen.of(counts), lines: History.new([earlier]) })
+  counts.learn(words_from.char_list())
+  var state = App.new(opened, counts)
+  state.offer_lines(History.new(lines_from))
+  state
 }
 
 // From the start of a scan, waits for the action's row. From the start of that row, waits for the
@@ -43,7 +49,7 @@ test "every action is on the first page, or on one that's chosen from it" {
     _ = state.pick(:turn_to(page))
     found += state.choices()
     _ = state.press(:back)
-    expect state.page == :letters
+    expect state.board.page == :letters
   }
 
   for char in "abcdefghijklmnopqrstuvwxyz0123456789 \n.,?!:-'/%()+".chars {
@@ -70,7 +76,7 @@ test "after any edit and its undo, the note and the board are as they were" (pic
     }
 
     _ = state.pick(action)
-    if state.page is :days | :quitting { _ = state.press(:back) }
+    if state.board.page is :days | :quitting { _ = state.press(:back) }
   }
 }
 
@@ -158,7 +164,7 @@ type Stroke = word(u8) | letter | space | comma | erase | erase_word | flip_case
 
 // Returns none for a word if there's none on offer.
 fn App.action_for(edit self, stroke: Stroke) -> Action? {
-  while @page != :letters { _ = @press(:back) }
+  while @board.page != :letters { _ = @press(:back) }
   if stroke is :move(_) { _ = @pick(:turn_to(:moves)) }
   offers = @choices().filter(action => action is :change(:complete(_)))
   match stroke {
@@ -197,9 +203,8 @@ test "after any erasing, the count is for the writing that's left" (strokes: Lis
 }
 
 fn app_with_doses(text: Str) -> App {
-  var counts = Counts.new()
-  counts.learn("Give 2.5 ml.\n5 drops.\nWait 10 minutes.\nTake 1 tablet.".char_list())
-  App.new(Note.new(text), Learned { words: Frozen.of(counts) })
+  doses = "Give 2.5 ml.\n5 drops.\nWait 10 minutes.\nTake 1 tablet."
+  app_knowing(Note.new(text), words_from: doses)
 }
 
 fn App.offers(self) -> List<Text> {
@@ -307,7 +312,7 @@ const first_five =
   "Open the curtains. | Give 5 ml at 8. | Turn me. | Give 10 ml at 20:30. | Buy milk."
 
 fn app_at_lines(text: Str = "", notes: [Text?] = three_days) -> App {
-  var state = App.new(Note.new(text), Learned { lines: History.new(notes) })
+  var state = app_knowing(Note.new(text), lines_from: notes)
   _ = state.pick(:turn_to(:lines))
   state
 }
@@ -322,7 +327,7 @@ fn App.shows(self, lines: Str) -> Bool { @lines().join(" | ") == lines }
 
 // Leaves this page, and makes a choice on another.
 fn App.pick_on(edit self, page: Page, action: Action) {
-  while @page != :letters { _ = @press(:back) }
+  while @board.page != :letters { _ = @press(:back) }
   if page != :letters { _ = @pick(:turn_to(page)) }
   _ = @pick(action)
 }

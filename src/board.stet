@@ -1,10 +1,10 @@
 // What can be chosen, and where it is on the board.
 import printf
 import unicode
-import ./learned { Learned }
+import ./lines { History }
 import ./note { Edit, Motion, Note }
 import ./predictor { Counts }
-import ./scanner
+import ./scanner { Scanner }
 
 pub table Page | label: Str {
   letters      | "Keep writing"
@@ -79,28 +79,36 @@ pub spec fn home_of(action: Action) -> Page? {
   }
 }
 
-// `more_count` is how many times running More lines has been chosen.
-pub fn rows(
-  page: Page,
-  note: Note,
-  other_notes: Learned,
+// All that the choices depend on, apart from the open note. The state is copied for each event, so
+// what's large is frozen.
+pub data Board {
+  page: Page = :letters,
+  // How many times running More lines has been chosen.
   more_count: Size = 0,
-) -> List<List<Action>> {
+  // Learned from the other notes when this one was opened.
+  words: Frozen<Counts>,
+  // Read from the earlier notes when their page was last opened. Until then there are none.
+  lines: Frozen<History> = Frozen.of(History.new()),
+}
+
+pub fn Board.new_scan(self, note: Note) -> Scanner<Action> { Scanner.new(@rows(note)) }
+
+pub fn Board.rows(self, note: Note) -> List<List<Action>> {
   claim scanner.is_board(result)
   claim every action: Action {
-    if home_of(action) == page { result.any(row => row.has(action)) }
+    if home_of(action) == @page { result.any(row => row.has(action)) }
   }
 
   // The predicted words are the first row, in their order.
-  spec offers = predictor.predict(other_notes.words.value, note.chars(), note.cursor)
-  claim if page is :letters and not offers.is_empty() {
+  spec offers = predictor.predict(@words.value, note.chars(), note.cursor)
+  claim if @page is :letters and not offers.is_empty() {
     result[0].size == offers.size
       and every at, word in offers { result[0][at] == :change(:complete(note.in_case(word))) }
   }
 
   // The page of lines has no line that isn't on offer, and shows each in its turn.
-  spec lines = other_notes.lines.offers(note.chars(), note.cursor)
-  claim if page is :lines {
+  spec lines = @lines.offers(note.chars(), note.cursor)
+  claim if @page is :lines {
     every row in result {
       every action in row {
         if action is :change(:write_line(line)) { lines.has(line) }
@@ -109,13 +117,13 @@ pub fn rows(
   }
 
   claim every at, line in lines {
-    if page is :lines and at / lines_at_once == more_count {
+    if @page is :lines and at / lines_at_once == @more_count {
       result.any(row => row.has(:change(:write_line(line))))
     }
   }
 
-  match page {
-    :letters => word_rows(note, other_notes.words.value)
+  match @page {
+    :letters => word_rows(note, @words.value)
       + letter_rows.map(row => characters(row))
       + [editing_row + [:turn_to(:numbers), :turn_to(:moves)], file_row]
     :numbers => number_rows.map(row => characters(row)) + [editing_row]
@@ -124,14 +132,13 @@ pub fn rows(
     :days => [[:request(:day_after), :request(:day_before), :request(:today)]]
     // The switches can't start the program again, so it takes a second choice to quit.
     :quitting => [[:turn_to(:letters)], [:request(:quit)]]
-    :lines =>
-      line_rows(other_notes.lines.offers(note.chars(), note.cursor), more_count) + [below_lines_row]
+    :lines => line_rows(@lines.offers(note.chars(), note.cursor), @more_count) + [below_lines_row]
   }
 }
 
 // With nothing to predict there's no row, since an empty one would waste a step.
-fn word_rows(note: Note, other_notes: Counts) -> List<List<Action>> {
-  offers = predictor.predict(other_notes, note.chars(), note.cursor)
+fn word_rows(note: Note, learned: Counts) -> List<List<Action>> {
+  offers = predictor.predict(learned, note.chars(), note.cursor)
   if offers.is_empty() { return [] }
   [offers.map(word => Action.change(:complete(note.in_case(word))))]
 }

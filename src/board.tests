@@ -88,7 +88,7 @@ fn offers(others: [Text], text: Str, cursor: Size) -> List<Text> {
   var counts = Counts.new(), current = Note.new(text)
   for other in others { counts.learn(other.char_list()) }
   while current.cursor > cursor { _ = current.apply(:move(:char_back)) }
-  rows(:letters, current, Learned { words: Frozen.of(counts) })[0].filter_map(action => {
+  Board { words: Frozen.of(counts) }.rows(current)[0].filter_map(action => {
     if action is :change(:complete(word)) { some(copy word) } else { none }
   })
 }

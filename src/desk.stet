@@ -6,11 +6,11 @@ import zone { Zone }
 import ./app { App }
 import ./board { Request }
 import ./folder { Folder }
-import ./learned { Learned }
 import ./lines { History }
 import ./note { Note }
 import ./note_file { Contents }
 import ./pace
+import ./predictor { Counts }
 import ./switches { Switch }
 
 pub type Desk {
@@ -51,7 +51,7 @@ pub fn Desk.start(folder: Folder, take local: Zone) -> Desk {
   }
 
   var desk = Desk {
-    app: App.new(Note.new(""), Learned {}, kept_pace),
+    app: App.new(Note.new(""), Counts.new(), kept_pace),
     folder,
     local: Frozen.of(local),
     day: today,
@@ -74,7 +74,7 @@ fn Desk.open(edit self, day: Date) {
   (words, unreadable) = @folder.learn_words(day)
   other_drafts = @folder.other_drafts(day)
 
-  @app.open(Note.new(contents.text, contents.presses_saved), Learned { words: Frozen.of(words) })
+  @app.open(Note.new(contents.text, contents.presses_saved), words)
   @day = day
   @draft = if recovered is some(found) { :holds(found) } else { :absent }
 
@@ -148,19 +148,19 @@ pub fn Desk.press(edit self, switch: Switch) {
     or chosen is some(:request(:save))
 
   // The page of lines opens on the notes that this press has read, or else on none.
-  claim if @app.page is :lines and old @app.page is not :lines {
+  claim if @app.board.page is :lines and old @app.board.page is not :lines {
     (last Folder.read_lines(_, day) returned found
         and day == @day
-        and identical(@app.other_notes.lines, found.0))
-      or (Folder.read_lines failed and identical(@app.other_notes.lines, History.new()))
+        and identical(@app.board.lines.value, found.0))
+      or (Folder.read_lines failed and identical(@app.board.lines.value, History.new()))
   }
 
   // No other press reads them, so the choices don't move once they've been shown.
   claim if Folder.read_lines called { chosen is some(:turn_to(:lines)) }
 
-  (page_before, pace_before) = (@app.page, @app.pace)
+  (page_before, pace_before) = (@app.board.page, @app.pace)
   if @app.press(switch) is some(request) { @carry_out(request) }
-  if @app.page is :lines and page_before is not :lines { @read_lines() }
+  if @app.board.page is :lines and page_before is not :lines { @read_lines() }
   if @app.pace != pace_before {
     @folder.save_pace(@app.pace) catch e { @app.tell("Can't keep this pace for next time: {e}") }
   }
@@ -194,9 +194,9 @@ pub fn Desk.follow_date(edit self) {
 
   // It leaves a note only once that's put away, and otherwise doesn't touch it.
   claim if @day == old @day {
-    identical(@app.note, old @app.note) and @app.page == old @app.page
+    identical(@app.note, old @app.note) and @app.board.page == old @app.board.page
   } else {
-    Desk.put_away returned true and @app.page == :letters
+    Desk.put_away returned true and @app.board.page == :letters
   }
 
   claim @day != old @day or @saved == old @saved or @saved is none or Folder.save_note returned _

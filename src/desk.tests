@@ -5,7 +5,7 @@ import clock { FakeClock }
 import io
 import system { FakeDisk }
 import tasks
-import ./board { Action }
+import ./board { Action, Board }
 import ./lines { History }
 import ./predictor { Counts }
 
@@ -74,7 +74,7 @@ test "the offers come from each note as the writer left it, saved or not" (steps
     }
 
     expect desk.app.scanner.rows
-      == board.rows(desk.app.page, desk.app.note, Learned { words: Frozen.of(others) })
+      == Board { page: desk.app.board.page, words: Frozen.of(others) }.rows(desk.app.note)
   }
 }
 

@@ -96,19 +96,19 @@ fn Counts.count(edit self, previous: Str, key: Str, spelling: Str) {
 
 // Returns the likeliest words to write at the cursor, the best first. It reads nothing but the
 // other notes and the text as it now stands, so a choice that was undone can leave no trace.
-pub fn predict(other_notes: Counts, text: [Char], cursor: Size) -> List<Text> {
+pub fn predict(others: Counts, text: [Char], cursor: Size) -> List<Text> {
   require cursor <= text.size
 
   spec word_start = words.unfinished_start(text[..cursor])
   spec current = counts_of(text, Span { start: word_start, end: cursor })
   spec ranked = rank(
-    other_notes,
+    others,
     current,
     previous_word(text[..word_start]),
     key_of(words.text_of(text[word_start..cursor])),
   )
   claim result.size == if words.splits_number(text, cursor) { 0 } else { ranked.size }
-  claim every at, word in result { word == usual_spelling(other_notes, current, ranked[at]) }
+  claim every at, word in result { word == usual_spelling(others, current, ranked[at]) }
 
   // A word replaces only what's before the cursor, so here it would leave half a dose behind.
   if words.splits_number(text, cursor) { return [] }
@@ -116,8 +116,8 @@ pub fn predict(other_notes: Counts, text: [Char], cursor: Size) -> List<Text> {
   start = words.unfinished_start(text[..cursor])
   this_note = counts_of(text, Span { start, end: cursor })
   typed = key_of(words.text_of(text[start..cursor]))
-  best = rank(other_notes, this_note, previous_word(text[..start]), typed)
-  best.map(word => usual_spelling(other_notes, this_note, word))
+  best = rank(others, this_note, previous_word(text[..start]), typed)
+  best.map(word => usual_spelling(others, this_note, word))
 }
 
 fn counts_of(text: [Char], unfinished: Span) -> Counts {

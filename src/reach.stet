@@ -9,8 +9,9 @@ pub fn reach(edit state: App, action: Action, home: board.Page) {
   proved require board.home_of(action) == home
 
   claim state.chosen_by(:choose) == action
-  claim identical(state.note, old state.note) and state.page == home
-  claim identical(state.other_notes, old state.other_notes)
+  claim identical(state.note, old state.note) and state.board.page == home
+  claim identical(state.board.words, old state.board.words)
+  claim identical(state.board.lines, old state.board.lines)
 
   _ = state.press(:back)
   _ = state.press(:back)
@@ -36,8 +37,8 @@ pub fn reach_line(edit state: App, lines: History, at: Size) {
   _ = state.press(:choose)
   state.offer_lines(lines)
   for count in 0..at / board.lines_at_once {
-    invariant identical(state.note, old state.note) and identical(state.other_notes.lines, lines)
-    invariant state.page == :lines and state.more_count == count
+    invariant identical(state.note, old state.note) and identical(state.board.lines.value, lines)
+    invariant state.board.page == :lines and state.board.more_count == count
 
     highlight(edit state, :more_lines)
     _ = state.press(:choose)
@@ -84,8 +85,6 @@ pub fn choose_and_undo(edit state: App) {
 
 spec fn is_unchanged(now: App, before: App) -> Bool {
   identical(now.note, before.note)
-    and identical(now.other_notes, before.other_notes)
-    and now.page == before.page
-    and now.more_count == before.more_count
+    and identical(now.board, before.board)
     and identical(now.scanner.rows, before.scanner.rows)
 }

@@ -98,7 +98,7 @@ fn draw_note(edit frame: Frame, note: Note) {
 // The page of lines says if it has none, and spells out a highlighted one that had to be cut.
 fn caption_of(state: App, columns: Size) -> Text {
   rows = state.scanner.rows
-  if state.page is :lines and not is_line(rows[0][0]) { return "There's nothing to offer." }
+  if state.board.page is :lines and not is_line(rows[0][0]) { return "There's nothing to offer." }
   (:row(row) | :cell(row, _)) = state.scanner.highlight else return ""
   if not is_line(rows[row][0]) { return "" }
 
@@ -164,7 +164,7 @@ fn switch_help(state: App, keys: Keys, columns: Size) -> Text {
   match state.scanner.highlight {
     :resting => help_line(keys, "carry on slower", ["carry on"], columns)
     :row(_) => {
-      back = if state.page is :letters { "top row" } else { "back to letters" }
+      back = if state.board.page is :letters { "top row" } else { "back to letters" }
       help_line(keys, back, ["this row"], columns)
     }
     :cell(row, column) => {

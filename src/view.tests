@@ -1,6 +1,3 @@
-import ./learned { Learned }
-import ./lines { History }
-import ./predictor { Counts }
 import ./switches { Switch }
 
 const keys = Keys { choose: tui.Keystroke { key: :char(' ') }, back: tui.Keystroke { key: :enter } }
@@ -13,9 +10,7 @@ const smallest = (50, 14)
 const short_lines = "Give 5 ml.\nTurn me.\nTea at 4.\nCall Zoë.\nRest.\nBuy milk."
 
 fn app_with(text: Str, earlier: Str = "") -> App {
-  var counts = Counts.new()
-  counts.learn(earlier.char_list())
-  App.new(Note.new(text), Learned { words: Frozen.of(counts), lines: History.new([short_lines]) })
+  app.app_knowing(Note.new(text), words_from: earlier, lines_from: [short_lines])
 }
 
 fn frame_of(state: App, size: (Int, Int) = (80, 24)) -> Frame {
@@ -68,7 +63,7 @@ test "a word that's too long for its cell is named in full before it's chosen" {
 test "the cursor is drawn wherever it is, even inside an accented letter" (text: Text, steps: u8) {
   var note = Note.new(text + each("", "e\u{301}", "👩\u{200d}⚕\u{fe0f}", "a    \n\n"))
   for _ in 0..steps % 8 { _ = note.apply(:move(:char_back)) }
-  expect frame_of(App.new(note, Learned {})).text().contains("▏")
+  expect frame_of(app.app_knowing(note)).text().contains("▏")
 }
 
 const long_words = "medication medications physiotherapy hydrochlorothiazide hydroxychloroquine"
@@ -173,7 +168,7 @@ test "the cursor stays in sight at the edge of the smallest screen" {
 }
 
 fn app_at_lines(earlier: Str) -> App {
-  var state = App.new(Note.new(""), Learned { lines: History.new([earlier]) })
+  var state = app.app_knowing(Note.new(""), lines_from: [earlier])
   for _ in 0..2 {
     app.wait_for(edit state, :turn_to(:lines))
     _ = state.press(:choose)
