@@ -53,6 +53,10 @@ pub fn App.tell(edit self, news: Str) {
   @notice.add(news)
 }
 
+pub fn App.tell_all(edit self, news: [Text]) {
+  for sentence in news { @tell(sentence) }
+}
+
 pub fn App.step(edit self) {
   // Time moves only the highlight.
   claim identical(@scanner.rows, old @scanner.rows) and identical(@note, old @note)

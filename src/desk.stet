@@ -6,6 +6,7 @@ import zone { Zone }
 import ./app { App }
 import ./board { Request }
 import ./folder { Folder }
+import ./keeper { Cause, Keeper }
 import ./lines { History }
 import ./note { Note }
 import ./note_file { Contents }
@@ -17,94 +18,78 @@ pub type Desk {
   pub app: App,
   folder: Folder,
   local: Frozen<Zone>,
-  day: Date,
+  keeper: Keeper,
   // The date when the day was last turned, or was found not to need turning.
   settled_on: Date,
-  // The note's file as the writer last saw it, if he has.
-  file: Text? = none,
-  // What the note's file said when it was last opened or saved. It's none after a failure to save
-  // his changes, which may have left either version.
-  saved: Contents? = none,
-  // Whether the last try to save the note or put it away failed. That isn't a change of his.
-  is_in_doubt: Bool = false,
-  // When he chose Save, if that failed and hasn't been made good.
-  failed_save_at: Moment? = none,
-  // The copies of versions that a save has replaced. The try that makes one may fail later on, so
-  // every try names them until he has saved or left the note.
-  replaced: List<Text> = [],
-  draft: Draft = :unknown,
   pub readonly has_quit: Bool = false,
 }
+  // A note isn't marked as saved unless a save has succeeded. Opening a day takes its file as
+  // saved.
+  claim every method {
+    @keeper.day != old @keeper.day
+      or @keeper.saved() == (old @keeper).saved()
+      or @keeper.saved() is none
+      or Folder.save_note returned _
+  }
 
-// What's in the draft's file.
-type Draft = absent | holds(Contents) | unknown
-
-// Why a note is being saved or left.
-type Cause = chosen | by_itself
+// All that's read to open a day, and what the writer has to be told of it.
+data Opened { keeper: Keeper, note: Note, words: Counts, news: List<Text> }
 
 pub fn Desk.start(folder: Folder, take local: Zone) -> Desk {
   today = local.to_local(Clock.now()).date
-  var problem: Text? = none
+  var problems = List<Text>()
   kept_pace = folder.read_pace() catch e {
-    problem = "Can't read the pace: {e}"
+    problems.push("Can't read the pace: {e}")
     pace.usual
   }
 
-  var desk = Desk {
-    app: App.new(Note.new(""), Counts.new(), kept_pace),
-    folder,
-    local: Frozen.of(local),
-    day: today,
-    settled_on: today,
-  }
-
-  if problem is some(news) { desk.app.tell(news) }
-  desk.open(today)
-  desk
+  Opened { keeper, note, words, news } = read_day(folder, today)
+  var app = App.new(note, words, kept_pace)
+  app.tell_all(problems + news)
+  Desk { app, folder, local: Frozen.of(local), keeper, settled_on: today }
 }
 
-// Replaces the open note. All the reading comes first, so a failure changes nothing.
+// Replaces the open note with another day's. All the reading comes first, so a failure changes
+// nothing.
 fn Desk.open(edit self, day: Date) {
-  claim if fails { identical(self, old self) } else { @day == day }
+  proved require day != @keeper.day
 
-  file = @folder.read_note(day)
-  saved = note_file.decode(file else "")
-  recovered = @folder.read_draft(day).map(text => note_file.decode(text))
-  contents = recovered else saved
-  (words, unreadable) = @folder.learn_words(day)
-  other_drafts = @folder.other_drafts(day)
+  claim if fails { identical(self, old self) } else { @keeper.day == day }
 
-  @app.open(Note.new(contents.text, contents.presses_saved), words)
-  @day = day
-  @draft = if recovered is some(found) { :holds(found) } else { :absent }
+  Opened { keeper, note, words, news } = read_day(@folder, day)
+  @keeper = keeper
+  @app.open(note, words)
+  @app.tell_all(news)
+}
 
-  // A draft hides the file, which someone may have changed since the draft was made.
-  @file = if contents == saved { file } else { none }
-  @saved = saved
-  @replaced.clear()
-  @clear_failure()
+fn read_day(folder: Folder, day: Date) -> Opened {
+  (keeper, contents) = Keeper.open(folder, day)
+  (words, unreadable) = folder.learn_words(day)
+  other_drafts = folder.other_drafts(day)
 
-  if contents != saved { @app.tell("Your unsaved changes are back.") }
+  var news = List<Text>()
+  if keeper.has_changes(contents) { news.push("Your unsaved changes are back.") }
   if not other_drafts.is_empty() {
-    @app.tell("Still not saved: {listed(other_drafts.map(other => "{other}"))}.")
+    news.push("Still not saved: {listed(other_drafts.map(other => "{other}"))}.")
   }
 
-  @tell_unreadable(unreadable)
+  news += news_of_unreadable(unreadable)
+  Opened { keeper, note: Note.new(contents.text, contents.presses_saved), words, news }
 }
 
 // Someone may have corrected a dose at any time, so the lines are read whenever their page opens.
 fn Desk.read_lines(edit self) {
-  (lines, unreadable) = @folder.read_lines(@day) catch e {
+  (lines, unreadable) = @folder.read_lines(@keeper.day) catch e {
     @app.offer_lines(History.new())
     return @app.tell("Can't read the earlier notes: {e}")
   }
 
   @app.offer_lines(lines)
-  @tell_unreadable(unreadable)
+  @app.tell_all(news_of_unreadable(unreadable))
 }
 
-fn Desk.tell_unreadable(edit self, names: [Text]) {
-  if not names.is_empty() { @app.tell("Can't read {listed(names)} for prediction.") }
+fn news_of_unreadable(names: [Text]) -> List<Text> {
+  if names.is_empty() { [] } else { ["Can't read {listed(names)} for prediction."] }
 }
 
 // A long list would crowd out the note.
@@ -125,7 +110,7 @@ pub fn Desk.press(edit self, switch: Switch) {
 
   claim before Folder.save_note(_, day, text) {
     chosen is some(:request(_))
-      and day == old @day
+      and day == old @keeper.day
       and text
         == Contents {
           text: (old @app.note).text(),
@@ -135,22 +120,17 @@ pub fn Desk.press(edit self, switch: Switch) {
 
   // It doesn't quit or leave a day unless that was chosen, and the note has been put away.
   claim if @has_quit and not old @has_quit { chosen is some(:request(:quit)) }
-  claim if (@has_quit and not old @has_quit) or @day != old @day {
+  claim if (@has_quit and not old @has_quit) or @keeper.day != old @keeper.day {
     chosen is some(:request(_)) and Desk.put_away returned true
   }
 
-  // A note isn't marked as saved unless a save has succeeded.
-  claim @day != old @day or @saved == old @saved or @saved is none or Folder.save_note returned _
-
   // A Save is owed only if he chose one.
-  claim @failed_save_at == old @failed_save_at
-    or @failed_save_at is none
-    or chosen is some(:request(:save))
+  claim not @keeper.owes_new_save(old @keeper) or chosen is some(:request(:save))
 
   // The page of lines opens on the notes that this press has read, or else on none.
   claim if @app.board.page is :lines and old @app.board.page is not :lines {
     (last Folder.read_lines(_, day) returned found
-        and day == @day
+        and day == @keeper.day
         and identical(@app.board.lines.value, found.0))
       or (Folder.read_lines failed and identical(@app.board.lines.value, History.new()))
   }
@@ -174,16 +154,17 @@ pub fn Desk.follow_date(edit self) {
   // It only ever turns to today, from an earlier day, and when the date has moved on.
   claim Desk.today.calls.size == 1
   claim after Desk.today(_) returned today {
-    @day == old @day or (@day == today and old @day < today and old @settled_on < today)
+    @keeper.day == old @keeper.day
+      or (@keeper.day == today and old @keeper.day < today and old @settled_on < today)
   }
 
   // When it should turn, it does, unless the disk won't let it. Then it's still due.
   claim after Desk.today(_) returned today {
-    if old @day < today and old @settled_on < today {
+    if old @keeper.day < today and old @settled_on < today {
       if Desk.put_away returned true and Desk.open returned _ {
-        @day == today and @settled_on == today
+        @keeper.day == today and @settled_on == today
       } else {
-        @day == old @day and @settled_on == old @settled_on and Desk.put_away called
+        @keeper.day == old @keeper.day and @settled_on == old @settled_on and Desk.put_away called
       }
     } else {
       identical(self, Desk { ..old self, settled_on: today })
@@ -193,14 +174,13 @@ pub fn Desk.follow_date(edit self) {
   claim not Desk.put_away returned true or Desk.open called or Desk.update_draft failed
 
   // It leaves a note only once that's put away, and otherwise doesn't touch it.
-  claim if @day == old @day {
+  claim if @keeper.day == old @keeper.day {
     identical(@app.note, old @app.note) and @app.board.page == old @app.board.page
   } else {
     Desk.put_away returned true and @app.board.page == :letters
   }
 
-  claim @day != old @day or @saved == old @saved or @saved is none or Folder.save_note returned _
-  claim @failed_save_at == old @failed_save_at or @failed_save_at is none
+  claim not @keeper.owes_new_save(old @keeper)
   claim @app.is_resting() == (old @app).is_resting()
 
   // He didn't choose this save, so the only file that it needn't keep has no text, or the same
@@ -222,7 +202,7 @@ pub fn Desk.follow_date(edit self) {
   was_resting = @app.is_resting()
   @app.clear_notice()
   @turn_to(today, today, :by_itself)
-  if @day == today {
+  if @keeper.day == today {
     @app.start_day()
     if was_resting { @app.rest() }
   }
@@ -232,7 +212,7 @@ pub fn Desk.follow_date(edit self) {
 
 pub fn Desk.is_turn_due(self) -> Bool { @is_left_behind(@today()) }
 
-fn Desk.is_left_behind(self, today: Date) -> Bool { @settled_on < today and @day < today }
+fn Desk.is_left_behind(self, today: Date) -> Bool { @settled_on < today and @keeper.day < today }
 
 fn Desk.keep_draft(edit self) {
   @update_draft() catch e {
@@ -240,50 +220,34 @@ fn Desk.keep_draft(edit self) {
   }
 }
 
-// Keeps his unsaved changes in the draft. With none there's no draft, since one would come back in
-// place of anyone's later version.
-pub fn Desk.update_draft(edit self) {
-  claim identical(self, Desk { ..old self, draft: @draft })
-
-  wanted: Draft = if @has_changes() { :holds(@contents()) } else { :absent }
-  if wanted == @draft { return }
-
-  @draft = :unknown
-  if wanted is :holds(contents) {
-    @folder.save_draft(@day, contents.encode())
-  } else {
-    @folder.remove_draft(@day)
-  }
-
-  @draft = wanted
-}
+pub fn Desk.update_draft(edit self) { @keeper.update_draft(@contents()) }
 
 // Call this once the screen has closed. The notice is then only what hasn't been shown. A note
 // that's in doubt with no changes has no draft, so it gets a last try. Returns false if that fails.
 pub fn Desk.close(edit self) -> Bool {
   if not @has_quit { @app.clear_notice() }
-  @has_changes() or not @is_in_doubt or @put_away(:by_itself)
+  contents = @contents()
+  @keeper.has_changes(contents) or @keeper.is_saved(contents) or @put_away(:by_itself)
 }
 
 fn Desk.carry_out(edit self, request: Request) {
   today = @today()
   match request {
-    :save => if @save(:chosen) { @replaced.clear() } else { @failed_save_at = Clock.now() }
+    :save => @save()
     :quit => @has_quit = @put_away(:chosen)
-    :day_before => @turn_to(@day.plus_days(-1), today, :chosen)
-    :day_after => @turn_to(@day.plus_days(1), today, :chosen)
+    :day_before => @turn_to(@keeper.day.plus_days(-1), today, :chosen)
+    :day_after => @turn_to(@keeper.day.plus_days(1), today, :chosen)
     :today => @turn_to(today, today, :chosen)
   }
 }
 
 // The note that's left is saved, so that the assistants don't go without it.
 fn Desk.turn_to(edit self, wanted: Date?, today: Date, cause: Cause) {
-  claim @day == old @day or Desk.put_away returned true
-  claim @failed_save_at == old @failed_save_at or @failed_save_at is none
-  claim @day != old @day or @saved == old @saved or @saved is none or Folder.save_note returned _
+  claim @keeper.day == old @keeper.day or Desk.put_away returned true
+  claim not @keeper.owes_new_save(old @keeper)
 
   day = wanted else return @app.tell("The calendar ends here.")
-  if day == @day { return }
+  if day == @keeper.day { return }
   if not @put_away(cause) { return }
   {
     @update_draft()
@@ -300,7 +264,7 @@ fn Desk.today(self) -> Date { @local.to_local(Clock.now()).date }
 pub data Title { full: Text, short: Text }
 
 pub fn Desk.title(self) -> Title {
-  status = if not @is_saved() {
+  status = if not @keeper.is_saved(@contents()) {
     "not saved"
   } else if @app.note.marks.is_empty() {
     "empty"
@@ -308,7 +272,7 @@ pub fn Desk.title(self) -> Title {
     "saved"
   }
 
-  relative = match @day.day_number() - @today().day_number() {
+  relative = match @keeper.day.day_number() - @today().day_number() {
     -1 => " (yesterday)"
     0 => " (today)"
     1 => " (tomorrow)"
@@ -316,8 +280,8 @@ pub fn Desk.title(self) -> Title {
   }
 
   Title {
-    full: "{zone.format("%A %-d %B %Y", @day.start_of_day())}{relative} · {status}",
-    short: "{zone.format("%a %-d %b %Y", @day.start_of_day())}{relative} · {status}",
+    full: "{zone.format("%A %-d %B %Y", @keeper.day.start_of_day())}{relative} · {status}",
+    short: "{zone.format("%a %-d %b %Y", @keeper.day.start_of_day())}{relative} · {status}",
   }
 }
 
@@ -325,130 +289,23 @@ fn Desk.contents(self) -> Contents {
   Contents { text: @app.note.text(), presses_saved: @app.note.presses_saved() }
 }
 
-fn Desk.has_changes(self) -> Bool { @saved != @contents() }
-
-fn Desk.is_saved(self) -> Bool { not @has_changes() and not @is_in_doubt }
-
-// Returns whether it worked, and tells the writer either way.
-fn Desk.save(edit self, cause: Cause) -> Bool {
-  claim result == Folder.save_note returned _
-  claim result == @is_saved()
-  claim if result or not (old self).has_changes() {
-    @saved == (old self).contents()
-  } else {
-    @saved is none
-  }
-
-  // Nothing is replaced unless it has been kept, if it has to be.
-  claim before Folder.save_note(_, day, text) { Folder.keep_replaced(_, day, text, _) returned _ }
-
-  contents = @contents()
-  file = contents.encode()
-  {
-    if @folder.keep_replaced(@day, file, @disposable(cause)) is some(name) {
-      @replaced.push_unique(name)
-    }
-
-    @folder.save_note(@day, file)
-  } catch e {
-    @record_failure(e)
-    return false
-  }
-
-  // Forgetting the draft has it removed, even if it's one that a panic left unrecorded.
-  (@file, @saved, @draft) = (file, contents, :unknown)
-  @clear_failure()
-  @app.tell("Saved {folder.note_name(@day)}.")
-  for name in @replaced { @app.tell("The version that it replaced is in {name}.") }
-
-  true
+fn Desk.save(edit self) {
+  receipt = @keeper.save(@contents()) catch e { return @app.tell(not_saved(e)) }
+  @app.tell_all(receipt.news())
 }
 
-// Returns the file that a save needn't keep, if any. His changes may be a slip, so only a save that
-// he chooses may wipe out the text that he saved before.
-fn Desk.disposable(self, cause: Cause) -> Text? {
-  file = try @file
-  text = note_file.decode(file).text
-  if cause is :chosen or text.is_empty() or text == @app.note.text() { file } else { none }
-}
-
-// Returns whether the note can be closed without losing it. Someone may have changed its file since
-// it was saved. Theirs is then the later version, so it stays where the assistants read it.
+// Returns whether the note can be closed without losing it, and tells the writer either way.
 fn Desk.put_away(edit self, cause: Cause) -> Bool {
-  // Having been saved earlier isn't enough, unless there's no text to lose.
-  claim if result {
-    (not (old self).has_changes() and (old @app).note.marks.is_empty())
-      or (Folder.compare_note returned :same
-        and (not old @is_in_doubt or Folder.sync_note returned _))
-      or Folder.save_note returned _
-      or Folder.set_aside returned _
-  }
+  claim result == Keeper.put_away returned _
+  claim before Keeper.put_away(_, contents, _) { contents == (old self).contents() }
 
-  // Only the disk can prevent it.
-  claim result
-    == not (Folder.is_changed_since failed
-      or Folder.compare_note failed
-      or Folder.sync_note failed
-      or Folder.keep_replaced failed
-      or Folder.save_note failed
-      or Folder.set_aside failed)
-  claim result == @is_saved()
-  claim before Folder.compare_note(_, day, sought) {
-    day == old @day and sought == (old self).contents()
-  }
-
-  claim before Folder.set_aside(_, day, kept) { day == old @day and kept == (old self).contents() }
-
-  // Changes that he hasn't saved always go in the note's own file.
-  claim if result { not (old self).has_changes() or Folder.save_note returned _ }
-  claim @saved == old @saved or @saved is none or Folder.save_note returned _
-
-  // Whatever failed before, a note with no changes is written only if its file has nothing in it,
-  // or if he chose Save. And no failure here counts as either a change or that choice.
-  claim before Folder.save_note(_, _, _) {
-    (old self).has_changes()
-      or Folder.compare_note returned :nothing
-      or (old @failed_save_at is not none and Folder.is_changed_since returned false)
-  }
-
-  claim if not result {
-    @has_changes() == (old self).has_changes() and @failed_save_at == old @failed_save_at
-  }
-
-  {
-    if @has_changes() or @is_save_owed() { return @save(cause) }
-    if not @app.note.marks.is_empty() {
-      match @folder.compare_note(@day, @contents()) {
-        :same => if @is_in_doubt { @folder.sync_note(@day) }
-        :nothing => return @save(cause)
-        :changed => {
-          name = @folder.set_aside(@day, @contents())
-          @app.tell("Someone changed {folder.note_name(@day)}. Your version is in {name}.")
-        }
-      }
-    }
-  } catch e {
-    @record_failure(e)
+  receipt = @keeper.put_away(@contents(), cause) catch e {
+    @app.tell(not_saved(e))
     return false
   }
 
-  @clear_failure()
-  for name in @replaced {
-    @app.tell("What {folder.note_name(@day)} had before is in {name}.")
-  }
-
+  @app.tell_all(receipt.news())
   true
 }
 
-// A Save that failed would have replaced what was in the file then, but nothing that came later.
-fn Desk.is_save_owed(self) -> Bool {
-  @failed_save_at is some(chosen_at) and not @folder.is_changed_since(@day, chosen_at)
-}
-
-fn Desk.record_failure(edit self, problem: io.Error) {
-  if @has_changes() { @saved = none }
-  @is_in_doubt = true
-  @app.tell("NOT SAVED: {problem}")
-}
-
-fn Desk.clear_failure(edit self) { (@is_in_doubt, @failed_save_at) = (false, none) }
+fn not_saved(problem: io.Error) -> Text { "NOT SAVED: {problem}" }

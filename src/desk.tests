@@ -16,6 +16,8 @@ fn started(folder: Str = "notes") -> Desk {
   Desk.start(Folder.new("./{folder}"), Zone.new_utc())
 }
 
+fn Desk.day(self) -> Date { @keeper.day }
+
 fn text_in(name: Str) -> Text {
   note_file.decode(io.read_text("notes/{name}") catch io.Error { reason: :missing, .. } { "" }).text
 }
@@ -66,11 +68,11 @@ test "the offers come from each note as the writer left it, saved or not" (steps
   var desk = started(), notes = Map<Date, List<Char>>()
   for step in steps {
     desk.perform(step)
-    notes[desk.day] = desk.app.note.chars()
+    notes[desk.day()] = desk.app.note.chars()
 
     var others = Counts.new()
     for day, text in notes {
-      if day != desk.day { others.learn(text) }
+      if day != desk.day() { others.learn(text) }
     }
 
     expect desk.app.scanner.rows
@@ -87,7 +89,7 @@ test "whatever he leaves open, a night wipes out no text that was saved" (evenin
 
     names = io.list_names("notes").filter(name => not name.ends_with(".draft"))
     saved = names.map(name => (copy name, text_in(name)))
-    (day, his) = (desk.day, desk.app.note.text())
+    (day, his) = (desk.day(), desk.app.note.text())
     while not desk.is_turn_due() { _ = tasks.sleep(24h) }
     desk.follow_date()
 
@@ -114,7 +116,7 @@ fn is_in_folder(text: Str) -> Bool {
 test "whoever changes the files, the program loses nobody's writing" (steps: SharingSteps) {
   var desk = started(), theirs = Map<Date, Text>()
   for number, step in steps {
-    (day, his) = (desk.day, desk.app.note.text())
+    (day, his) = (desk.day(), desk.app.note.text())
     match step {
       :writer(own) => desk.perform(own)
       :quit => {
@@ -132,7 +134,7 @@ test "whoever changes the files, the program loses nobody's writing" (steps: Sha
       }
     }
 
-    if step is :writer(:day_before | :day_after) { expect desk.day != day }
+    if step is :writer(:day_before | :day_after) { expect desk.day() != day }
     if step is :quit | :writer(:save | :day_before | :day_after) {
       expect his.is_empty() or is_in_folder(his)
     }
@@ -152,7 +154,7 @@ test "however the clock moves, it turns when the date moves on, and only to toda
 ) with Clock = FakeClock.new() {
   var desk = started(), last_date = desk.today(), notes = Map<Date, Text>()
   for step in steps {
-    before = desk.day
+    before = desk.day()
     match step {
       :writer(own) => {
         desk.perform(own)
@@ -164,22 +166,22 @@ test "however the clock moves, it turns when the date moves on, and only to toda
       :date_is_polled => {
         today = desk.today()
         desk.follow_date()
-        expect desk.day == if today > last_date { max(before, today) } else { before }
+        expect desk.day() == if today > last_date { max(before, today) } else { before }
         last_date = today
       }
       :night_passes => {
         desk.follow_date()
-        evening = desk.day
+        evening = desk.day()
         Clock.ms += 24h.ms()
         desk.follow_date()
-        expect desk.day == max(evening, desk.today())
+        expect desk.day() == max(evening, desk.today())
         last_date = desk.today()
       }
     }
 
     // Each day has what he left in it.
-    expect desk.app.note.text() == (notes.get(desk.day) else "") or step is :writer(_)
-    notes[desk.day] = desk.app.note.text()
+    expect desk.app.note.text() == (notes.get(desk.day()) else "") or step is :writer(_)
+    notes[desk.day()] = desk.app.note.text()
   }
 }
 
@@ -229,8 +231,8 @@ test "whatever becomes of the earlier notes, Lines… opens on what they say now
   var desk = started()
   for step in steps {
     match step {
-      :assistant(visit) => visit.carry_out(desk.day)
-      :opens_lines => expect desk.open_lines() == lines_in_folder(desk.day)
+      :assistant(visit) => visit.carry_out(desk.day())
+      :opens_lines => expect desk.open_lines() == lines_in_folder(desk.day())
       :opens_lines_with_folder_away => {
         io.rename("notes", "away")
         expect desk.open_lines().is_empty() and desk.app.notice.contains("Can't read")
@@ -260,7 +262,7 @@ type RetrySteps = List<RetryStep> where it.size <= 12
 
 // Returns whether the note was saved or left.
 fn Desk.try_to_keep(edit self, way: Way) -> Bool {
-  before = @day
+  before = @day()
   match way {
     :save => @perform(:save)
     :quit => @pick([:turn_to(:quitting), :request(:quit)])
@@ -268,7 +270,7 @@ fn Desk.try_to_keep(edit self, way: Way) -> Bool {
     :midnight => @follow_date()
   }
 
-  if way is :save { not @app.notice.contains("NOT SAVED") } else { @has_quit or @day != before }
+  if way is :save { not @app.notice.contains("NOT SAVED") } else { @has_quit or @day() != before }
 }
 
 fn Fault.during<R>(self, folder: Str, work: fn() -> R) -> R {
@@ -298,7 +300,7 @@ fn files_in(folder: Str, first: Date) -> List<Text> {
 // made again once the fault has passed.
 fn files_after(steps: RetrySteps, folder: Str, has_faults: Bool) -> List<List<Text>> {
   var desk = started(folder), history = List<List<Text>>()
-  first = desk.day
+  first = desk.day()
   io.save("./{folder}/{first}.txt", "Give 5 ml.")
   desk = started(folder)
   for number, step in steps {
@@ -308,8 +310,8 @@ fn files_after(steps: RetrySteps, folder: Str, has_faults: Bool) -> List<List<Te
         if has_faults { fault.during(folder, () => desk.perform(own)) } else { desk.perform(own) }
         desk.update_draft()
       }
-      :assistant_writes => io.save("./{folder}/{desk.day}.txt", "Give {number}.5 ml.")
-      :assistant_removes => io.remove("./{folder}/{desk.day}.txt")
+      :assistant_writes => io.save("./{folder}/{desk.day()}.txt", "Give {number}.5 ml.")
+      :assistant_removes => io.remove("./{folder}/{desk.day()}.txt")
       :keeps(way, fault) => {
         while way is :midnight and not desk.is_turn_due() { _ = tasks.sleep(24h) }
         names_before = io.list_names("./{folder}")
