@@ -73,7 +73,7 @@ fn Controls.press(edit self, edit desk: Desk, switch: Switch) {
   is_new = @filter.is_new_press(switch, now)
   is_trusted = @timing.on_key(now)
   if is_new and is_trusted { desk.press(switch) }
-  if desk.has_quit { ui.quit() }
+  if desk.has_quit() { ui.quit() }
 }
 
 fn Controls.watch_hold(edit self, switch: Switch) {

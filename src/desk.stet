@@ -1,6 +1,5 @@
 // Joins the app to the folder: opens a day's note, carries out the choices that need the disk, and
 // turns to each new day.
-import io
 import time { Date }
 import zone { Zone }
 import ./app { App }
@@ -12,6 +11,7 @@ import ./note { Note }
 import ./note_file { Contents }
 import ./pace
 import ./predictor { Counts }
+import ./receipt { Parting, Receipt }
 import ./switches { Switch }
 
 pub type Desk {
@@ -21,7 +21,8 @@ pub type Desk {
   keeper: Keeper,
   // The date when the day was last turned, or was found not to need turning.
   settled_on: Date,
-  pub readonly has_quit: Bool = false,
+  // What Save and quit did with the note, once that has worked.
+  quit_receipt: Receipt? = none,
 }
   // A note isn't marked as saved unless a save has succeeded. Opening a day takes its file as
   // saved.
@@ -119,9 +120,9 @@ pub fn Desk.press(edit self, switch: Switch) {
   }
 
   // It doesn't quit or leave a day unless that was chosen, and the note has been put away.
-  claim if @has_quit and not old @has_quit { chosen is some(:request(:quit)) }
-  claim if (@has_quit and not old @has_quit) or @keeper.day != old @keeper.day {
-    chosen is some(:request(_)) and Desk.put_away returned true
+  claim if @has_quit() and not (old self).has_quit() { chosen is some(:request(:quit)) }
+  claim if (@has_quit() and not (old self).has_quit()) or @keeper.day != old @keeper.day {
+    chosen is some(:request(_)) and Keeper.put_away returned _
   }
 
   // A Save is owed only if he chose one.
@@ -161,23 +162,23 @@ pub fn Desk.follow_date(edit self) {
   // When it should turn, it does, unless the disk won't let it. Then it's still due.
   claim after Desk.today(_) returned today {
     if old @keeper.day < today and old @settled_on < today {
-      if Desk.put_away returned true and Desk.open returned _ {
+      if Keeper.put_away returned _ and Desk.open returned _ {
         @keeper.day == today and @settled_on == today
       } else {
-        @keeper.day == old @keeper.day and @settled_on == old @settled_on and Desk.put_away called
+        @keeper.day == old @keeper.day and @settled_on == old @settled_on and Keeper.put_away called
       }
     } else {
       identical(self, Desk { ..old self, settled_on: today })
     }
   }
 
-  claim not Desk.put_away returned true or Desk.open called or Desk.update_draft failed
+  claim not Keeper.put_away returned _ or Desk.open called or Keeper.update_draft failed
 
   // It leaves a note only once that's put away, and otherwise doesn't touch it.
   claim if @keeper.day == old @keeper.day {
     identical(@app.note, old @app.note) and @app.board.page == old @app.board.page
   } else {
-    Desk.put_away returned true and @app.board.page == :letters
+    Keeper.put_away returned _ and @app.board.page == :letters
   }
 
   claim not @keeper.owes_new_save(old @keeper)
@@ -215,26 +216,38 @@ pub fn Desk.is_turn_due(self) -> Bool { @is_left_behind(@today()) }
 fn Desk.is_left_behind(self, today: Date) -> Bool { @settled_on < today and @keeper.day < today }
 
 fn Desk.keep_draft(edit self) {
-  @update_draft() catch e {
+  @keeper.update_draft(@contents()) catch e {
     if @app.notice.is_empty() { @app.tell("Can't keep a draft: {e}") }
   }
 }
 
-pub fn Desk.update_draft(edit self) { @keeper.update_draft(@contents()) }
+pub fn Desk.has_quit(self) -> Bool { @quit_receipt is not none }
 
-// Call this once the screen has closed. The notice is then only what hasn't been shown. A note
-// that's in doubt with no changes has no draft, so it gets a last try. Returns false if that fails.
-pub fn Desk.close(edit self) -> Bool {
-  if not @has_quit { @app.clear_notice() }
+// Makes a last try to keep the note. Call this once the screen has closed, and print the result.
+pub fn Desk.close(edit self) -> Parting {
+  claim before Keeper.put_away(_, kept, _) { kept == (old self).contents() }
+
   contents = @contents()
-  @keeper.has_changes(contents) or @keeper.is_saved(contents) or @put_away(:by_itself)
+
+  // Quitting draws no last notice, so the writer hasn't seen this.
+  var unseen = @quit_receipt
+  if @keeper.is_in_doubt_with_no_draft(contents) {
+    unseen = @keeper.put_away(contents, :by_itself) catch e {
+      return Parting { loss: :not_saved(e) }
+    }
+  }
+
+  // Someone has to be told that a version was moved aside.
+  news = if unseen is some(done) and done.names_a_copy() { done.news() } else { List<Text>() }
+  @keeper.update_draft(contents) catch e { return Parting { news, loss: :no_draft(e) } }
+  Parting { news }
 }
 
 fn Desk.carry_out(edit self, request: Request) {
   today = @today()
   match request {
     :save => @save()
-    :quit => @has_quit = @put_away(:chosen)
+    :quit => @quit_receipt = @put_away(:chosen)
     :day_before => @turn_to(@keeper.day.plus_days(-1), today, :chosen)
     :day_after => @turn_to(@keeper.day.plus_days(1), today, :chosen)
     :today => @turn_to(today, today, :chosen)
@@ -243,14 +256,14 @@ fn Desk.carry_out(edit self, request: Request) {
 
 // The note that's left is saved, so that the assistants don't go without it.
 fn Desk.turn_to(edit self, wanted: Date?, today: Date, cause: Cause) {
-  claim @keeper.day == old @keeper.day or Desk.put_away returned true
+  claim @keeper.day == old @keeper.day or Keeper.put_away returned _
   claim not @keeper.owes_new_save(old @keeper)
 
   day = wanted else return @app.tell("The calendar ends here.")
   if day == @keeper.day { return }
-  if not @put_away(cause) { return }
+  if @put_away(cause) is none { return }
   {
-    @update_draft()
+    @keeper.update_draft(@contents())
     @open(day)
     @settled_on = today
   } catch e {
@@ -290,22 +303,20 @@ fn Desk.contents(self) -> Contents {
 }
 
 fn Desk.save(edit self) {
-  receipt = @keeper.save(@contents()) catch e { return @app.tell(not_saved(e)) }
-  @app.tell_all(receipt.news())
+  done = @keeper.save(@contents()) catch e { return @app.tell(receipt.not_saved(e)) }
+  @app.tell_all(done.news())
 }
 
-// Returns whether the note can be closed without losing it, and tells the writer either way.
-fn Desk.put_away(edit self, cause: Cause) -> Bool {
-  claim result == Keeper.put_away returned _
-  claim before Keeper.put_away(_, contents, _) { contents == (old self).contents() }
+// Returns none if the note can't be closed without losing it, and tells the writer either way.
+fn Desk.put_away(edit self, cause: Cause) -> Receipt? {
+  claim (result is not none) == Keeper.put_away returned _
+  claim before Keeper.put_away(_, kept, _) { kept == (old self).contents() }
 
-  receipt = @keeper.put_away(@contents(), cause) catch e {
-    @app.tell(not_saved(e))
-    return false
+  done = @keeper.put_away(@contents(), cause) catch e {
+    @app.tell(receipt.not_saved(e))
+    return none
   }
 
-  @app.tell_all(receipt.news())
-  true
+  @app.tell_all(done.news())
+  done
 }
-
-fn not_saved(problem: io.Error) -> Text { "NOT SAVED: {problem}" }

@@ -121,7 +121,7 @@ test "whoever changes the files, the program loses nobody's writing" (steps: Sha
       :writer(own) => desk.perform(own)
       :quit => {
         desk.pick([:turn_to(:quitting), :request(:quit)])
-        expect desk.has_quit
+        expect desk.has_quit()
         desk = started()
       }
       :assistant_writes => {
@@ -270,7 +270,7 @@ fn Desk.try_to_keep(edit self, way: Way) -> Bool {
     :midnight => @follow_date()
   }
 
-  if way is :save { not @app.notice.contains("NOT SAVED") } else { @has_quit or @day() != before }
+  if way is :save { not @app.notice.contains("NOT SAVED") } else { @has_quit() or @day() != before }
 }
 
 fn Fault.during<R>(self, folder: Str, work: fn() -> R) -> R {
@@ -308,7 +308,7 @@ fn files_after(steps: RetrySteps, folder: Str, has_faults: Bool) -> List<List<Te
       :letter(fault) | :undo(fault) => {
         own: WriterStep = if step is :undo(_) { :undo } else { :letter }
         if has_faults { fault.during(folder, () => desk.perform(own)) } else { desk.perform(own) }
-        desk.update_draft()
+        desk.keeper.update_draft(desk.contents())
       }
       :assistant_writes => io.save("./{folder}/{desk.day()}.txt", "Give {number}.5 ml.")
       :assistant_removes => io.remove("./{folder}/{desk.day()}.txt")
@@ -323,7 +323,7 @@ fn files_after(steps: RetrySteps, folder: Str, has_faults: Bool) -> List<List<Te
           expect names_before.has(name) or desk.app.notice.contains(name)
         }
 
-        desk.update_draft()
+        desk.keeper.update_draft(desk.contents())
         if way is :quit { desk = started(folder) }
       }
     }

@@ -69,6 +69,11 @@ pub fn Keeper.is_saved(self, contents: Contents) -> Bool {
   @standing is :confirmed(saved) and saved == contents
 }
 
+// No draft would bring such a note back, so it needs a last try before the program ends.
+pub fn Keeper.is_in_doubt_with_no_draft(self, contents: Contents) -> Bool {
+  @standing is :in_doubt(saved, _) and saved == contents
+}
+
 // What the note is taken to have been saved as, if anything.
 pub spec fn Keeper.saved(self) -> Contents? {
   if @standing is :confirmed(contents) | :in_doubt(contents, _) { contents } else { none }

@@ -102,18 +102,11 @@ fn run(frame: concurrent fn(edit State, edit ui.ViewProvider)) -> u8 {
     return io.report(1, "twoswitch: can't use the terminal: {e}")
   }
 
-  if not state.desk.close() {
+  parting = state.desk.close()
+  print_lines(parting.news.join(" "))
+  if parting.loss is some(loss) {
     print_lines(state.desk.app.note.text())
-    reason = system.unquoted_line(state.desk.app.notice)
-    return io.report(1, "twoswitch: the note is printed above. {reason}")
-  }
-
-  // Quitting draws no last notice, but someone has to be told that a version was moved aside.
-  if state.desk.app.notice.contains(".bak") { print_lines(state.desk.app.notice) }
-
-  state.desk.update_draft() catch e {
-    print_lines(state.desk.app.note.text())
-    return io.report(1, "twoswitch: can't update the draft, so the note is printed above: {e}")
+    return io.report(1, "twoswitch: {loss.explanation()}")
   }
 
   match ending {
