@@ -1,5 +1,6 @@
-// Joins the app to the folder: opens a day's note, carries out the choices that need the disk, and
-// turns to each new day.
+// Joins the app to the folder, and carries out the choices that need the disk.
+part desk_new_day, desk_reading
+
 import time { Date }
 import zone { Zone }
 import ./app { App }
@@ -13,6 +14,7 @@ import ./pace
 import ./predictor { Counts }
 import ./receipt { Parting, Receipt }
 import ./switches { Switch }
+import ./title { Status, Title }
 
 pub type Desk {
   pub app: App,
@@ -33,9 +35,6 @@ pub type Desk {
       or Folder.save_note returned _
   }
 
-// All that's read to open a day, and what the writer has to be told of it.
-data Opened { keeper: Keeper, note: Note, words: Counts, news: List<Text> }
-
 pub fn Desk.start(folder: Folder, take local: Zone) -> Desk {
   today = local.to_local(Clock.now()).date
   var problems = List<Text>()
@@ -48,55 +47,6 @@ pub fn Desk.start(folder: Folder, take local: Zone) -> Desk {
   var app = App.new(note, words, kept_pace)
   app.tell_all(problems + news)
   Desk { app, folder, local: Frozen.of(local), keeper, settled_on: today }
-}
-
-// Replaces the open note with another day's. All the reading comes first, so a failure changes
-// nothing.
-fn Desk.open(edit self, day: Date) {
-  proved require day != @keeper.day
-
-  claim if fails { identical(self, old self) } else { @keeper.day == day }
-
-  Opened { keeper, note, words, news } = read_day(@folder, day)
-  @keeper = keeper
-  @app.open(note, words)
-  @app.tell_all(news)
-}
-
-fn read_day(folder: Folder, day: Date) -> Opened {
-  (keeper, contents) = Keeper.open(folder, day)
-  (words, unreadable) = folder.learn_words(day)
-  other_drafts = folder.other_drafts(day)
-
-  var news = List<Text>()
-  if keeper.has_changes(contents) { news.push("Your unsaved changes are back.") }
-  if not other_drafts.is_empty() {
-    news.push("Still not saved: {listed(other_drafts.map(other => "{other}"))}.")
-  }
-
-  news += news_of_unreadable(unreadable)
-  Opened { keeper, note: Note.new(contents.text, contents.presses_saved), words, news }
-}
-
-// Someone may have corrected a dose at any time, so the lines are read whenever their page opens.
-fn Desk.read_lines(edit self) {
-  (lines, unreadable) = @folder.read_lines(@keeper.day) catch e {
-    @app.offer_lines(History.new())
-    return @app.tell("Can't read the earlier notes: {e}")
-  }
-
-  @app.offer_lines(lines)
-  @app.tell_all(news_of_unreadable(unreadable))
-}
-
-fn news_of_unreadable(names: [Text]) -> List<Text> {
-  if names.is_empty() { [] } else { ["Can't read {listed(names)} for prediction."] }
-}
-
-// A long list would crowd out the note.
-fn listed(names: [Text]) -> Text {
-  if names.size <= 2 { return names.join(" and ") }
-  "{names[0]} and {names.size - 1} more"
 }
 
 pub fn Desk.press(edit self, switch: Switch) {
@@ -149,71 +99,52 @@ pub fn Desk.press(edit self, switch: Switch) {
   @keep_draft()
 }
 
-// Turns to today's note if the date has left the open one behind. That changes the choices, so
-// call it only at rest, or before the next scan is shown. If it fails, the next call tries again.
-pub fn Desk.follow_date(edit self) {
-  // It only ever turns to today, from an earlier day, and when the date has moved on.
-  claim Desk.today.calls.size == 1
-  claim after Desk.today(_) returned today {
-    @keeper.day == old @keeper.day
-      or (@keeper.day == today and old @keeper.day < today and old @settled_on < today)
-  }
-
-  // When it should turn, it does, unless the disk won't let it. Then it's still due.
-  claim after Desk.today(_) returned today {
-    if old @keeper.day < today and old @settled_on < today {
-      if Keeper.put_away returned _ and Desk.open returned _ {
-        @keeper.day == today and @settled_on == today
-      } else {
-        @keeper.day == old @keeper.day and @settled_on == old @settled_on and Keeper.put_away called
-      }
-    } else {
-      identical(self, Desk { ..old self, settled_on: today })
-    }
-  }
-
-  claim not Keeper.put_away returned _ or Desk.open called or Keeper.update_draft failed
-
-  // It leaves a note only once that's put away, and otherwise doesn't touch it.
-  claim if @keeper.day == old @keeper.day {
-    identical(@app.note, old @app.note) and @app.board.page == old @app.board.page
-  } else {
-    Keeper.put_away returned _ and @app.board.page == :letters
-  }
-
-  claim not @keeper.owes_new_save(old @keeper)
-  claim @app.is_resting() == (old @app).is_resting()
-
-  // He didn't choose this save, so the only file that it needn't keep has no text, or the same
-  // text.
-  claim before Folder.save_note(_, day, text) { Folder.keep_replaced(_, day, text, _) returned _ }
-  claim before Folder.keep_replaced(_, _, _, disposable) {
-    if disposable is some(file) {
-      note_file.decode(file).text.is_empty()
-        or note_file.decode(file).text == (old @app.note).text()
-    }
-  }
-
+fn Desk.carry_out(edit self, request: Request) {
   today = @today()
-  if not @is_left_behind(today) {
-    @settled_on = today
-    return
+  match request {
+    :save => @save()
+    :quit => @quit_receipt = @put_away(:chosen)
+    :day_before => @turn_to(@keeper.day.plus_days(-1), today, :chosen)
+    :day_after => @turn_to(@keeper.day.plus_days(1), today, :chosen)
+    :today => @turn_to(today, today, :chosen)
   }
-
-  was_resting = @app.is_resting()
-  @app.clear_notice()
-  @turn_to(today, today, :by_itself)
-  if @keeper.day == today {
-    @app.start_day()
-    if was_resting { @app.rest() }
-  }
-
-  @keep_draft()
 }
 
-pub fn Desk.is_turn_due(self) -> Bool { @is_left_behind(@today()) }
+// The note that's left is saved, so that the assistants don't go without it.
+fn Desk.turn_to(edit self, wanted: Date?, today: Date, cause: Cause) {
+  claim @keeper.day == old @keeper.day or Keeper.put_away returned _
+  claim not @keeper.owes_new_save(old @keeper)
 
-fn Desk.is_left_behind(self, today: Date) -> Bool { @settled_on < today and @keeper.day < today }
+  day = wanted else return @app.tell("The calendar ends here.")
+  if day == @keeper.day { return }
+  if @put_away(cause) is none { return }
+  {
+    @keeper.update_draft(@contents())
+    @open(day)
+    @settled_on = today
+  } catch e {
+    @app.tell("Can't open {day}: {e}")
+  }
+}
+
+fn Desk.save(edit self) {
+  done = @keeper.save(@contents()) catch e { return @app.tell(receipt.not_saved(e)) }
+  @app.tell_all(done.news())
+}
+
+// Returns none if the note can't be closed without losing it, and tells the writer either way.
+fn Desk.put_away(edit self, cause: Cause) -> Receipt? {
+  claim (result is not none) == Keeper.put_away returned _
+  claim before Keeper.put_away(_, kept, _) { kept == (old self).contents() }
+
+  done = @keeper.put_away(@contents(), cause) catch e {
+    @app.tell(receipt.not_saved(e))
+    return none
+  }
+
+  @app.tell_all(done.news())
+  done
+}
 
 fn Desk.keep_draft(edit self) {
   @keeper.update_draft(@contents()) catch e {
@@ -243,80 +174,20 @@ pub fn Desk.close(edit self) -> Parting {
   Parting { news }
 }
 
-fn Desk.carry_out(edit self, request: Request) {
-  today = @today()
-  match request {
-    :save => @save()
-    :quit => @quit_receipt = @put_away(:chosen)
-    :day_before => @turn_to(@keeper.day.plus_days(-1), today, :chosen)
-    :day_after => @turn_to(@keeper.day.plus_days(1), today, :chosen)
-    :today => @turn_to(today, today, :chosen)
+pub fn Desk.title(self) -> Title {
+  status: Status = if not @keeper.is_saved(@contents()) {
+    :not_saved
+  } else if @app.note.marks.is_empty() {
+    :empty
+  } else {
+    :saved
   }
-}
 
-// The note that's left is saved, so that the assistants don't go without it.
-fn Desk.turn_to(edit self, wanted: Date?, today: Date, cause: Cause) {
-  claim @keeper.day == old @keeper.day or Keeper.put_away returned _
-  claim not @keeper.owes_new_save(old @keeper)
-
-  day = wanted else return @app.tell("The calendar ends here.")
-  if day == @keeper.day { return }
-  if @put_away(cause) is none { return }
-  {
-    @keeper.update_draft(@contents())
-    @open(day)
-    @settled_on = today
-  } catch e {
-    @app.tell("Can't open {day}: {e}")
-  }
+  Title.new(@keeper.day, @today(), status)
 }
 
 fn Desk.today(self) -> Date { @local.to_local(Clock.now()).date }
 
-// A narrow screen gets a shorter date, so that it still says whether the note is saved.
-pub data Title { full: Text, short: Text }
-
-pub fn Desk.title(self) -> Title {
-  status = if not @keeper.is_saved(@contents()) {
-    "not saved"
-  } else if @app.note.marks.is_empty() {
-    "empty"
-  } else {
-    "saved"
-  }
-
-  relative = match @keeper.day.day_number() - @today().day_number() {
-    -1 => " (yesterday)"
-    0 => " (today)"
-    1 => " (tomorrow)"
-    else => ""
-  }
-
-  Title {
-    full: "{zone.format("%A %-d %B %Y", @keeper.day.start_of_day())}{relative} · {status}",
-    short: "{zone.format("%a %-d %b %Y", @keeper.day.start_of_day())}{relative} · {status}",
-  }
-}
-
 fn Desk.contents(self) -> Contents {
   Contents { text: @app.note.text(), presses_saved: @app.note.presses_saved() }
-}
-
-fn Desk.save(edit self) {
-  done = @keeper.save(@contents()) catch e { return @app.tell(receipt.not_saved(e)) }
-  @app.tell_all(done.news())
-}
-
-// Returns none if the note can't be closed without losing it, and tells the writer either way.
-fn Desk.put_away(edit self, cause: Cause) -> Receipt? {
-  claim (result is not none) == Keeper.put_away returned _
-  claim before Keeper.put_away(_, kept, _) { kept == (old self).contents() }
-
-  done = @keeper.put_away(@contents(), cause) catch e {
-    @app.tell(receipt.not_saved(e))
-    return none
-  }
-
-  @app.tell_all(done.news())
-  done
 }

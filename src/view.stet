@@ -6,9 +6,9 @@ import extra/tui { Frame, Run, Style }
 import ./app { App }
 import ./board { Action }
 import ./controls { Keys }
-import ./desk { Title }
 import ./note { Note }
 import ./scanner { Highlight }
+import ./title { Title }
 import ./words
 
 const board_rows = 8

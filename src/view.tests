@@ -2,7 +2,7 @@ import ./switches { Switch }
 
 const keys = Keys { choose: tui.Keystroke { key: :char(' ') }, back: tui.Keystroke { key: :enter } }
 
-const title = Title { full: "Note", short: "Note" }
+const plain_title = Title { full: "Note", short: "Note" }
 
 // README.md promises that this size is enough.
 const smallest = (50, 14)
@@ -15,7 +15,7 @@ fn app_with(text: Str, earlier: Str = "") -> App {
 
 fn frame_of(state: App, size: (Int, Int) = (80, 24)) -> Frame {
   var session = ui.Session.new(size)
-  session.render((edit provider) => with ui.View = edit provider { show(state, title, keys) })
+  session.render((edit provider) => with ui.View = edit provider { show(state, plain_title, keys) })
 }
 
 fn highlighted_words(state: App) -> Text {
@@ -155,8 +155,10 @@ test "a notice that doesn't fit is shown a part at a time, again and again" {
   var state = app_with("Tea"), session = ui.Session.new(smallest)
   state.tell("One\nTwo\nThree")
   for part in [" One\n Two\n", " Three\n\n", " One\n Two\n"] {
-    frame =
-      session.render((edit provider) => with ui.View = edit provider { show(state, title, keys) })
+    frame = session.render((edit provider) => with ui.View = edit provider {
+      show(state, plain_title, keys)
+    })
+
     expect frame.text().contains("╯\n{part}") and frame.text().contains("Tea▏")
     session.advance(5s)
   }
