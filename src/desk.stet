@@ -100,6 +100,8 @@ pub fn Desk.press(edit self, switch: Switch) {
 }
 
 fn Desk.carry_out(edit self, request: Request) {
+  claim @app.board.page == old @app.board.page
+
   today = @today()
   match request {
     :save => @save()
@@ -114,6 +116,12 @@ fn Desk.carry_out(edit self, request: Request) {
 fn Desk.turn_to(edit self, wanted: Date?, today: Date, cause: Cause) {
   claim @keeper.day == old @keeper.day or Keeper.put_away returned _
   claim not @keeper.owes_new_save(old @keeper)
+  claim @app.board.page == old @app.board.page
+  claim if Desk.open returned _ {
+    @keeper.day == wanted and @settled_on == today
+  } else {
+    @keeper.day == old @keeper.day and @settled_on == old @settled_on
+  }
 
   day = wanted else return @app.tell("The calendar ends here.")
   if day == @keeper.day { return }
@@ -147,6 +155,8 @@ fn Desk.put_away(edit self, cause: Cause) -> Receipt? {
 }
 
 fn Desk.keep_draft(edit self) {
+  claim @keeper.day == old @keeper.day
+
   @keeper.update_draft(@contents()) catch e {
     if @app.notice.is_empty() { @app.tell("Can't keep a draft: {e}") }
   }

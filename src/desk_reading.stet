@@ -10,6 +10,7 @@ fn Desk.open(edit self, day: Date) {
   proved require day != @keeper.day
 
   claim if fails { identical(self, old self) } else { @keeper.day == day }
+  claim not @keeper.owes_new_save(old @keeper)
 
   Opened { keeper, note, words, news } = read_day(@folder, day)
   @keeper = keeper

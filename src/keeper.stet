@@ -38,7 +38,7 @@ pub type Cause = chosen | by_itself
 
 // Also returns the note as he left it, which is its draft if it has one.
 pub fn Keeper.open(folder: Folder, day: Date) -> (Keeper, Contents) {
-  claim if succeeds { result.0.day == day }
+  claim if succeeds { result.0.day == day and result.0.standing is :confirmed(_) }
 
   file = folder.read_note(day)
   saved = note_file.decode(file else "")
