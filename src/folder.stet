@@ -12,7 +12,6 @@ const notes_with_lines = 30
 
 const note_ending = ".txt"
 const draft_ending = ".draft"
-const pace_name = "pace"
 
 pub fn note_name(day: Date) -> Text { "{day}{note_ending}" }
 
@@ -25,6 +24,8 @@ pub type Folder { path: Path }
 pub fn Folder.new(path: Path) -> Folder { Folder { path } }
 
 fn Folder.path_of(self, name: Str) -> Path { "{@path}/{name}" }
+
+fn Folder.pace_path(self) -> Path { "{@path}/pace" }
 
 // Returns none if that day has no note.
 pub fn Folder.read_note(self, day: Date) -> Text? {
@@ -123,14 +124,12 @@ fn Folder.has_file(self, name: Str, contents: [u8]) -> Bool {
 }
 
 pub fn Folder.read_pace(self) -> Pace {
-  text = io.read_text(@path_of(pace_name)) catch io.Error { reason: :missing, .. } {
-    return pace.usual
-  }
+  text = io.read_text(@pace_path()) catch io.Error { reason: :missing, .. } { return pace.usual }
 
-  pace.parse(text) else fail io.error(@path_of(pace_name), :invalid)
+  pace.parse(text) else fail io.error(@pace_path(), :invalid)
 }
 
-pub fn Folder.save_pace(self, chosen: Pace) { io.save(@path_of(pace_name), "{chosen}\n") }
+pub fn Folder.save_pace(self, chosen: Pace) { io.save(@pace_path(), "{chosen}\n") }
 
 // Learns the words of every note but this day's, which is counted as it's edited. A file that can't
 // be read mustn't stop the writing, so it's only named in the list that's returned.
