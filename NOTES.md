@@ -49,7 +49,7 @@ README.md's Limits has the known exceptions.
 ### A new day
 - "It's a new day." comes before the turn's other notices, in place of the old notice. A highlight that was resting goes on resting.
 - If the text that the turn would save over can't be kept, the save has failed. A file with no text, or with only another count, isn't kept.
-- The computer is taken to have slept in mid-scan if a step is over a minute late.
+- A sleep in mid-scan brings the highlight to rest only if it lasted over a minute and the day is due to turn.
 - A date that the clock reaches again, after being set back, is a new date.
 
 ### The switches and the screen

@@ -5,7 +5,8 @@ import ./folder { Folder }
 import ./note_file { Contents }
 import ./receipt { Outcome, Receipt }
 
-// The last four fields are independent, so any of their combinations can occur.
+// `standing` alone says what's saved. The three fields after it are records of other files and
+// versions, and no method assumes that they go with one standing or with each other.
 pub type Keeper {
   folder: Folder,
   pub readonly day: Date,

@@ -1,4 +1,5 @@
-// What became of a note that was saved or put away, and how the writer is told.
+// What became of a note that was saved or put away, and how the writer is told, on the screen or
+// once it has closed.
 import io
 import system
 import time { Date }
