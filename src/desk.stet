@@ -117,6 +117,8 @@ fn Desk.turn_to(edit self, wanted: Date?, today: Date, cause: Cause) {
   claim @keeper.day == old @keeper.day or Keeper.put_away returned _
   claim not @keeper.owes_new_save(old @keeper)
   claim @app.board.page == old @app.board.page
+  claim Keeper.put_away called == (wanted is not none and wanted != old @keeper.day)
+  claim before Desk.open(_, _) { Keeper.put_away returned _ }
   claim if Desk.open returned _ {
     @keeper.day == wanted and @settled_on == today
   } else {
